@@ -1,0 +1,61 @@
+fn flown(take plane: Plane, ticks: Int, stick: Stick = Stick {}) -> Plane {
+  for _ in 0..ticks { plane.tick(stick) }
+  plane
+}
+
+const climbing = Plane { position: Vector(0.0, 220.0), heading: -pi / 2.0 }
+
+test "the plane holds its speed when level, loses it in a climb, and gains it in a dive" {
+  level = flown(Plane {}, 60)
+  expect level.speed == 150.0 and level.position.x.is_near(-180.0, 0.001)
+  expect flown(climbing, 60).speed < 110.0
+  expect flown(Plane { position: Vector {}, heading: pi / 2.0 }, 60).speed > 185.0
+}
+
+test "a pull turns toward the canopy, and a push turns away from it more gently" {
+  pulled = flown(Plane {}, 30, stick: Stick { pull: 1.0 })
+  pushed = flown(Plane {}, 30, stick: Stick { pull: -1.0 })
+  rolled = flown(Plane {}, 30, stick: Stick { pull: 1.0, is_rolled: true })
+  expect pulled.heading.is_near(-1.7, 0.001)
+  expect 0.0 < pushed.heading < 1.0
+  expect rolled.heading > 0.0 and rolled.bank == pi
+}
+
+fn top_of_climb(take plane: Plane) -> F64 {
+  while not plane.is_stalled and plane.position.y > -300.0 { plane.tick(Stick {}) }
+  plane.position.y
+}
+
+test "it takes a dive's speed to climb a whole upright without stalling" {
+  expect top_of_climb(climbing) > -200.0
+  expect top_of_climb(Plane { ..climbing, speed: 215.0 }) < -220.0
+}
+
+test "a stalled plane drops its nose and flies again" {
+  stalled = flown(Plane { ..climbing, position: Vector {}, speed: 49.0 }, 1)
+  expect stalled.is_stalled
+  expect not flown(stalled, 90).is_stalled
+}
+
+test "no handling of the stick hits the village or leaves the sky" (moves: List<(i8, Bool, u8)>) {
+  var plane = Plane {}
+  for (pull, is_rolled, ticks) in moves {
+    for _ in 0..Int(ticks) {
+      plane.tick(Stick { pull: F64(pull) / 128.0, is_rolled })
+      expect plane.position.x.abs() < 520.0 and -420.0 < plane.position.y < 440.0
+      expect 30.0 < plane.speed < 230.0
+    }
+  }
+}
+
+test "the plane can be led to a place on any side of it" {
+  target = Vector.polar(F64(each(0..12)) * pi / 6.0, 220.0)
+  var plane = Plane { position: Vector {} }
+  var nearest = 220.0
+  for _ in 0..300 {
+    plane.tick(plane.stick_toward(target))
+    nearest = min(nearest, plane.position.distance_to(target))
+  }
+
+  expect nearest < 5.0
+}
