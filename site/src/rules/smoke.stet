@@ -1,0 +1,81 @@
+// The smoke in the sky: how it's laid, bent by the wind, and scrubbed away.
+import ./ballot { Candidate }
+import ./ticks { tick_seconds }
+import ./vector { Vector }
+
+const puff_spacing = 7.0
+pub const wash_radius = 46.0
+pub const wisp_seconds = 0.6
+
+// Fresh smoke holds its place, and takes this long to give in to the wind.
+const settling_seconds = 12.0
+
+// A puff has the color of whoever led when it was laid. Its number gives it a look of its own.
+pub data Puff { position: Vector, color: Candidate, number: Int = 0, age: F64 = 0.0 }
+
+// A scrubbed puff, as it's flung away. It's only for show, and the crowd doesn't read it.
+pub data Wisp { position: Vector, velocity: Vector, color: Candidate, age: F64 = 0.0 }
+
+pub data Smoke {
+  puffs: List<Puff> = [],
+  wisps: List<Wisp> = [],
+  // The latest puff of the stroke that's being written, if one is.
+  stroke_end: Vector? = none,
+  puffs_laid: Int = 0,
+}
+
+pub fn Smoke.places(self) -> List<Vector> { @puffs.map(puff => puff.position) }
+
+// Puffs are spaced by distance, so that a fast stroke is as solid as a slow one.
+pub fn Smoke.write_to(edit self, place: Vector, color: Candidate) {
+  var end = @stroke_end else place
+  while end.distance_to(place) >= puff_spacing {
+    end = end.toward(place, puff_spacing / end.distance_to(place))
+    @puffs.push(Puff { position: end, color, number: @puffs_laid })
+    @puffs_laid += 1
+  }
+
+  @stroke_end = end
+}
+
+pub fn Smoke.end_stroke(edit self) { @stroke_end = none }
+
+pub fn Smoke.wash(edit self, propeller: Vector, blast: Vector) {
+  // The wash takes all the smoke in its reach, and leaves the rest just as it was.
+  claim identical(@puffs, (old @puffs).filter(puff => not puff.is_in_wash(propeller)))
+
+  for puff in @puffs {
+    if not puff.is_in_wash(propeller) { continue }
+    scatter = Vector.polar(F64(puff.number) * 2.4, 130.0)
+    @wisps.push(Wisp { position: puff.position, velocity: blast + scatter, color: puff.color })
+  }
+
+  @puffs.retain(puff => not puff.is_in_wash(propeller))
+}
+
+fn Puff.is_in_wash(self, propeller: Vector) -> Bool {
+  @position.distance_to(propeller) <= wash_radius
+}
+
+pub fn Smoke.drift(edit self, wind: F64, seconds_flown: F64) {
+  for edit puff in @puffs {
+    puff.age += tick_seconds
+    looseness = min(1.0, puff.age / settling_seconds)
+    puff.position += current_at(puff.position, seconds_flown) * (wind * looseness * tick_seconds)
+  }
+}
+
+// The wind differs with height, so it bends a line as well as moving it.
+fn current_at(place: Vector, seconds: F64) -> Vector {
+  across = 0.45 + 0.75 * (place.y / 95.0 + seconds / 30.0).sin()
+  Vector(across, 0.4 * (place.x / 80.0 + seconds / 20.0).sin())
+}
+
+pub fn Smoke.fade_wisps(edit self) {
+  for edit wisp in @wisps {
+    wisp.age += tick_seconds
+    wisp.position += wisp.velocity * tick_seconds
+  }
+
+  @wisps.retain(wisp => wisp.age < wisp_seconds)
+}
