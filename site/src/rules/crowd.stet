@@ -1,0 +1,35 @@
+// What the crowd makes of the sky. It's given the smoke and the ballot paper, and never the tally,
+// so it has no way to favor the right answer.
+import ./ballot { Candidate, candidate_count, highest }
+import ./letters { dots_of }
+import ./likeness { likeness }
+import ./vector { Vector }
+import ./villages { Village, mascots_of }
+
+// How like each candidate's initial the smoke is, in percent, and which of them the crowd picks.
+pub data Reading { matches: [Int; candidate_count] = [0; candidate_count], pick: Candidate? = none }
+
+pub spec fn is_fair(reading: Reading, smoke: [Vector], village: Village) -> Bool {
+  are_matches_true = every candidate in 0..candidate_count {
+    reading.matches[candidate] == match_for(candidate, smoke, village)
+  }
+
+  is_best_picked = match reading.pick {
+    some(pick) => every other in reading.matches { other <= reading.matches[pick] }
+    none => true
+  }
+
+  are_matches_true and is_best_picked and (reading.pick is none) == smoke.is_empty()
+}
+
+pub fn read_sky(smoke: [Vector], village: Village) -> Reading {
+  claim is_fair(result, smoke, village)
+
+  var matches = [0; candidate_count]
+  for candidate in 0..candidate_count { matches[candidate] = match_for(candidate, smoke, village) }
+  Reading { matches, pick: if smoke.is_empty() { none } else { highest(matches) } }
+}
+
+fn match_for(candidate: Candidate, smoke: [Vector], village: Village) -> Int {
+  likeness(smoke, dots_of(mascots_of(village)[candidate]))
+}
