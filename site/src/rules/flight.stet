@@ -1,0 +1,81 @@
+// One flight over one village, from take-off to the crowd's cheer.
+import ./ballot { Candidate }
+import ./count { Count }
+import ./crowd { Reading, is_fair, read_sky }
+import ./election { fill_boxes }
+import ./plane { Plane, Stick }
+import ./smoke { Smoke }
+import ./ticks { tick_seconds }
+import ./vector { Vector }
+import ./villages { Mascot, Village, mascots_of }
+
+const ticks_between_readings = 30
+
+// What the plane is doing to the sky that it passes through.
+pub type Trail = clear | smoke | wash
+
+pub data Controls { stick: Stick = Stick {}, trail: Trail = :clear }
+
+pub type Flight {
+  pub readonly village: Village,
+  pub readonly count: Count,
+  pub readonly plane: Plane = Plane {},
+  pub readonly trail: Trail = :clear,
+  pub readonly smoke: Smoke = Smoke {},
+  pub readonly reading: Reading = Reading {},
+  // For each box but the latest, whether the crowd was reading its leader when the next one came.
+  pub readonly bulletins: List<Bool> = [],
+}
+  claim @count.final_seconds == @village.final_seconds
+  // The cheer goes to the letter that best matches the smoke that's left, whoever has won.
+  claim if @count.is_over() { is_fair(@reading, @smoke.places(), @village) }
+
+pub fn Flight.new(village: Village, seed: Int) -> Flight {
+  Flight { village, count: Count(fill_boxes(seed), village.final_seconds) }
+}
+
+pub fn Flight.mascot(self, candidate: Candidate) -> Mascot { mascots_of(@village)[candidate] }
+pub fn Flight.leader(self) -> Mascot { @mascot(@count.leader()) }
+pub fn Flight.crowds_pick(self) -> Mascot? { @mascot(try @reading.pick) }
+pub fn Flight.is_read_right(self) -> Bool { @reading.pick == @count.leader() }
+pub fn Flight.is_over(self) -> Bool { @count.is_over() }
+
+pub fn Flight.tick(edit self, controls: Controls) {
+  claim @count.ticks_left() == max(0, old @count.ticks_left() - 1)
+
+  // Once time is up, no more flying can change the smoke or the cheer.
+  claim if old @is_over() {
+    identical(@smoke.puffs, old @smoke.puffs) and @reading == old @reading
+  }
+
+  @smoke.fade_wisps()
+  if @is_over() {
+    @trail = :clear
+    @plane.tick(@plane.stick_toward(next_on_circuit(@plane.position)))
+    return
+  }
+
+  @plane.tick(controls.stick)
+  @trail = controls.trail
+  leave_trail(edit @smoke, @plane, @trail, @count.leader())
+  @smoke.drift(@village.wind, F64(@count.ticks_flown) * tick_seconds)
+
+  (leader_before, opened_before) = (@count.leader(), @count.opened)
+  @count.tick()
+  has_new_box = @count.opened > opened_before
+  if has_new_box or @count.is_over() or @count.ticks_flown % ticks_between_readings == 0 {
+    @reading = read_sky(@smoke.places(), @village)
+  }
+
+  if has_new_box { @bulletins.push(@reading.pick == leader_before) }
+}
+
+fn leave_trail(edit smoke: Smoke, plane: Plane, trail: Trail, color: Candidate) {
+  if trail == :smoke { smoke.write_to(plane.tail(), color) } else { smoke.end_stroke() }
+  if trail == :wash { smoke.wash(plane.position, plane.velocity() * -0.6) }
+}
+
+// A plane that keeps heading for this circles the letter at a safe distance.
+pub fn next_on_circuit(place: Vector) -> Vector {
+  Vector.polar(place.y.atan2(place.x) - 0.5, 310.0)
+}

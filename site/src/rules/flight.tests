@@ -1,0 +1,32 @@
+fn fly(edit flight: Flight, seconds: Int, trail: Trail) {
+  for _ in 0..seconds * 60 { flight.tick(Controls { stick: Stick { pull: 1.0 }, trail }) }
+}
+
+test "smoke has the color of whoever led when it was laid" {
+  var flight = Flight(:puddle, 1)
+  first = flight.count.leader()
+  fly(edit flight, 1, :smoke)
+  early = flight.smoke.puffs.size
+  fly(edit flight, 30, :clear)
+  expect flight.smoke.puffs.size == early and flight.count.leader() != first
+  fly(edit flight, 1, :smoke)
+  expect 0 < early < flight.smoke.puffs.size
+  expect flight.smoke.puffs[..early].all(puff => puff.color == first)
+  expect flight.smoke.puffs[early..].all(puff => puff.color == flight.count.leader())
+}
+
+test "a loop flown again with the wash on is scrubbed out" {
+  var flight = Flight(:puddle, 1)
+  fly(edit flight, 1, :smoke)
+  expect flight.crowds_pick() is not none
+  fly(edit flight, 3, :wash)
+  expect flight.smoke.puffs.is_empty() and flight.crowds_pick() is none
+}
+
+test "a pilot who writes nothing until time is up gets no cheer" {
+  var flight = Flight(:bluster, 1)
+  fly(edit flight, 80, :clear)
+  expect flight.is_over()
+  fly(edit flight, 2, :smoke)
+  expect flight.crowds_pick() is none and flight.bulletins == [false, false, false, false]
+}
