@@ -1,0 +1,36 @@
+// Paints one frame, from the back of the scene to the front.
+import browser
+import ../rules/flight { Flight }
+import ./backdrop { draw_backdrop }
+import ./biplane { draw_plane }
+import ./camera { Camera }
+import ./shapes { Pen }
+import ./skywriting { Stamps, draw_smoke }
+
+// `seconds` only drives what's for show, such as the clouds and the propeller.
+pub fn paint(pen: Pen, stamps: Stamps, flight: Flight, seconds: F64) {
+  camera = fit_to_screen(pen)
+  draw_backdrop(pen, camera, flight.village, seconds)
+  draw_smoke(pen, stamps, flight)
+  draw_plane(pen, flight.plane, flight.trail, seconds)
+}
+
+fn fit_to_screen(pen: Pen) -> Camera {
+  canvas = pen.canvas
+  (width, height) = (device_pixels(canvas.client_width), device_pixels(canvas.client_height))
+  if canvas.width != width { canvas.width = width }
+  if canvas.height != height { canvas.height = height }
+
+  camera = Camera { width: F64(width), height: F64(height) }
+  pen.reset_transform()
+  pen.scale(camera.scale(), camera.scale())
+  pen.translate(camera.side(), -camera.top())
+  pen.line_cap = :round
+  pen.line_join = :round
+  camera
+}
+
+// Soft smoke gains nothing from more than twice the pixels.
+fn device_pixels(length: Int) -> Int {
+  (F64(length) * min(window.device_pixel_ratio, 2.0)).round().to_int_clamped(low: 1)
+}
