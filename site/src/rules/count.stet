@@ -79,7 +79,9 @@ pub fn Count.is_over(self) -> Bool { @ticks_left() == 0 }
 
 pub fn Count.seconds_left(self) -> Int { whole_seconds(@ticks_left()) }
 
-pub fn Count.seconds_to_next_box(self) -> Int? {
+pub fn Count.ticks_to_next_box(self) -> Int? {
   if @opened == box_count { return none }
-  whole_seconds(@opened * ticks_between_boxes - @ticks_flown)
+  @opened * ticks_between_boxes - @ticks_flown
 }
+
+pub fn Count.seconds_to_next_box(self) -> Int? { whole_seconds(try @ticks_to_next_box()) }

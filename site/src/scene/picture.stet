@@ -6,11 +6,16 @@ import ./biplane { draw_plane }
 import ./camera { Camera }
 import ./shapes { Pen }
 import ./skywriting { Stamps, draw_smoke }
+import ./street { draw_street }
+import ./villagers { draw_crowd, draw_van }
 
 // `seconds` only drives what's for show, such as the clouds and the propeller.
 pub fn paint(pen: Pen, stamps: Stamps, flight: Flight, seconds: F64) {
   camera = fit_to_screen(pen)
   draw_backdrop(pen, camera, flight.village, seconds)
+  draw_street(pen, flight.village, camera.side(), seconds)
+  draw_van(pen, flight.count)
+  draw_crowd(pen, flight, camera.side(), seconds)
   draw_smoke(pen, stamps, flight)
   draw_plane(pen, flight.plane, flight.trail, seconds)
 }

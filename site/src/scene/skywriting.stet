@@ -15,12 +15,20 @@ pub fn make_stamps() -> Stamps {
 fn make_stamp(color: Str) -> OffscreenCanvas {
   stamp = OffscreenCanvas(64, 64)
   pen = stamp.get_context("2d") else return stamp
-  glow = pen.create_radial_gradient(27, 25, 0, 32, 32, 32)
-  glow.add_color_stop(0, "#ffffff")
-  glow.add_color_stop(0.22, color)
-  glow.add_color_stop(0.55, "{color}cc")
+  glow = pen.create_radial_gradient(32, 32, 0, 32, 32, 32)
+  glow.add_color_stop(0, color)
+  glow.add_color_stop(0.55, "{color}bb")
   glow.add_color_stop(1, "{color}00")
   pen.fill_style = glow
+  pen.fill_rect(0, 0, 64, 64)
+
+  daylight = pen.create_linear_gradient(38, 6, 26, 58)
+  daylight.add_color_stop(0, "#ffffffcc")
+  daylight.add_color_stop(0.5, "#ffffff00")
+  daylight.add_color_stop(0.55, "#40205000")
+  daylight.add_color_stop(1, "#40205055")
+  pen.global_composite_operation = :source_atop
+  pen.fill_style = daylight
   pen.fill_rect(0, 0, 64, 64)
   stamp
 }
@@ -41,8 +49,8 @@ fn draw_puff(pen: Pen, stamp: OffscreenCanvas, puff: Puff) {
   billow = 1.0 - (-puff.age * 2.2).exp()
   wear = min(1.0, puff.age / 60.0)
   radius = (5.0 + 13.0 * billow + 8.0 * wear) * (0.75 + 0.55 * scatter(puff.number, 1))
-  curl = Vector.polar(scatter(puff.number, 2) * 6.3 + puff.age * 0.5, 4.5 * billow + 6.0 * wear)
-  pen.global_alpha = 0.85 - 0.35 * wear
+  curl = Vector.polar(scatter(puff.number, 2) * 6.3 + puff.age * 0.5, 7.0 * billow + 7.0 * wear)
+  pen.global_alpha = 0.8 - 0.35 * wear
   press(pen, stamp, puff.position + curl, radius)
 }
 
