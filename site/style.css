@@ -2,6 +2,94 @@
 
 @palette { color: #c8321f; gray: warm }
 
-main { position: fixed; inset: 0; overflow: hidden; background: #232544 }
+:root {
+  --ink: #232544;
+  --faded-ink: #625f70;
+  --paper: #fff6e3;
+  --rule: #e6d8ba;
+  --font-heading: Georgia, "Times New Roman", serif;
+}
 
-#sky { position: absolute; inset: 0; width: 100%; height: 100%; touch-action: none }
+/* The sky fills the window, and the panels lie over its two sides. */
+main {
+  position: fixed;
+  inset: 0;
+  display: grid;
+  grid-template:
+    "count news crowd" auto
+    "count . cockpit" minmax(0, 1fr) / 16em 1fr 16em;
+  align-items: start;
+  gap: 0.6em;
+  padding: 1.1em;
+  overflow: hidden;
+  font-size: clamp(11px, min(1.3vw, 1.9vh), 24px);
+  line-height: 1.4;
+  color: var(--ink);
+  background: var(--ink);
+}
+
+main :is(p, dl, dd, h1, h2, ul, ol) { margin: 0 }
+main :is(ul, ol) { padding: 0; list-style: none }
+main :is(button, dt, dd) { font-size: 1em }
+main :is(small, kbd) { font-size: 0.85em }
+
+#sky {
+  position: absolute;
+  inset: 0;
+  z-index: -1;
+  width: 100%;
+  height: 100%;
+  touch-action: none;
+}
+
+/* In flight, the pointer steers even while it's over a panel. */
+.at-flying { -webkit-user-select: none; user-select: none }
+.at-flying > :not(#sky) { pointer-events: none }
+.at-flying button { pointer-events: auto }
+.at-flying #sky { cursor: crosshair }
+
+.paper {
+  border-radius: 0.8em;
+  color: var(--ink);
+  background: var(--paper);
+  box-shadow: 0 0.4em 1.4em #0c0e2a55;
+}
+
+.poster {
+  grid-area: 1 / 1 / -1 / -1;
+  display: grid;
+  gap: 0.8em;
+  width: 25em;
+  max-height: 100%;
+  padding: 1.3em;
+  overflow-y: auto;
+}
+
+.poster .primary { min-height: 2.7em; font-weight: bold }
+
+.kicker {
+  font: bold 0.76em/1.5 var(--font-sans);
+  letter-spacing: 0.09em;
+  text-transform: uppercase;
+  color: var(--faded-ink);
+}
+
+.portrait { width: 2.4em; height: 2.4em; padding: 0.15em; border-radius: 50% }
+
+@media (pointer: coarse) { .with-mouse { display: none !important } }
+@media not (pointer: coarse) { .with-touch { display: none !important } }
+
+/* In a tall window, the panels go above the letter, and the controls go under the village. */
+@media (max-aspect-ratio: 1) {
+  main {
+    grid-template:
+      "count crowd" auto
+      "news news" minmax(0, 1fr)
+      "cockpit cockpit" auto / 1fr 1fr;
+    padding: 0.6em;
+    font-size: clamp(11px, 1.5vh, 17px);
+  }
+
+  :is(.at-flying, .at-paused) #sky { height: calc(100% - 5.2em) }
+  .poster { width: min(100%, 36em); justify-self: center; gap: 0.55em; padding: 1em }
+}

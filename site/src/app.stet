@@ -1,7 +1,37 @@
+import ./game
+import ./input
+import ./views/cockpit { Cockpit, PauseDialog }
+import ./views/menu { Menu }
 import ./views/sky { Sky }
 
+// A key that's let go in another window is never reported, and nobody is flying anyway.
+task pause_when_away {
+  loop {
+    await Window.wait_for(["blur", "visibilitychange"])
+    game.pause()
+  }
+}
+
+fn press_key(event: KeyEvent) {
+  if game.phase != :flying or event.ctrl or event.meta or event.alt { return }
+  if event.key == "Escape" {
+    event.prevent_default()
+    game.pause()
+  } else if input.command_for(event.code) is not none {
+    event.prevent_default()
+    input.press_key(event.code)
+  }
+}
+
 view Page() {
-  <main>
+  <main
+    class="at-{game.phase.name} light"
+    on.keydown={press_key(event)}
+    on.keyup={input.release_key(event.code)}
+  >
     <Sky/>
+    if game.phase == :menu { <Menu/> }
+    if game.phase is :flying | :paused { <Cockpit/> }
+    if game.phase == :paused { <PauseDialog/> }
   </main>
 }

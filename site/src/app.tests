@@ -1,10 +1,97 @@
-import test_tabs { css, open_tab, wait }
+import test_tabs { BrowserTab, css, wait }
+import ./browsing { is_smoky, numbers, open_game, point_to, take_off }
 
 with test_tabs
 
+fn is_on(tab: BrowserTab, lever: Str) -> Bool { tab.attribute(lever, "aria-pressed") == "true" }
+
 test "there's blue sky above and green grass below" {
-  tab = open_tab("/")
-  wait(100ms)
+  tab = open_game()
+  wait(500ms)
   (above, below) = (tab.color_at(css("#sky"), 640.0, 5.0), tab.color_at(css("#sky"), 5.0, 745.0))
   expect above.b > above.g and below.g > below.b
+}
+
+test "smoke is drawn where the plane flew while Space was held" {
+  tab = take_off()
+  tab.key_down("space")
+  wait(2s)
+  expect is_on(tab, "Smoke")
+  tab.key_up("space")
+  wait(2s)
+  expect not is_on(tab, "Smoke")
+  expect is_smoky(tab, -280.0, 120.0) and is_smoky(tab, -80.0, 120.0)
+  expect not is_smoky(tab, 60.0, 120.0) and not is_smoky(tab, -80.0, 60.0)
+}
+
+test "pulling climbs and loses speed, but after a roll it dives and gains it" {
+  is_rolled = each(false, true)
+  tab = take_off()
+  expect numbers(tab, "#knots") == [75]
+  if is_rolled { tab.press("left") }
+  wait(500ms)
+  tab.key_down("up")
+  wait(500ms)
+  tab.key_up("up")
+  wait(500ms)
+  knots = numbers(tab, "#knots")[0]
+  expect if is_rolled { knots > 85 } else { knots < 65 }
+}
+
+test "the plane follows the mouse, and writes while its button is down" {
+  tab = take_off()
+  point_to(tab, 300.0, -120.0)
+  tab.pointer_down()
+  wait(4s)
+  tab.pointer_up()
+  wait(250ms)
+  expect is_smoky(tab, 0.0, -4.0) and not is_smoky(tab, 0.0, 120.0)
+  expect not is_on(tab, "Smoke")
+}
+
+test "one finger steers without smoke, and a second works the lever even if it slides off" {
+  tab = take_off()
+  tab.finger_down(css("#sky"), 800.0, 200.0)
+  wait(500ms)
+  expect not is_on(tab, "Smoke")
+  tab.finger_down("Smoke", 10.0, 10.0, finger: 2)
+  tab.finger_move("Smoke", -200.0, 10.0, finger: 2)
+  wait(500ms)
+  expect is_on(tab, "Smoke")
+  tab.finger_up(finger: 2)
+  wait(500ms)
+  expect not is_on(tab, "Smoke")
+}
+
+test "scrubbing takes over from smoke while both are held" {
+  tab = take_off()
+  tab.key_down("space")
+  tab.key_down("x")
+  wait(500ms)
+  expect is_on(tab, "Scrub") and not is_on(tab, "Smoke")
+  tab.key_up("x")
+  wait(500ms)
+  expect is_on(tab, "Smoke") and not is_on(tab, "Scrub")
+}
+
+test "leaving the tab pauses the flight, and lets go of a held key" {
+  tab = take_off()
+  tab.key_down("x")
+  wait(500ms)
+  tab.hide()
+  tab.show()
+  tab.click("Fly on")
+  wait(500ms)
+  expect not is_on(tab, "Scrub")
+}
+
+test "after a pause, Space makes smoke and doesn't press Pause again" {
+  tab = take_off()
+  tab.click("Pause")
+  tab.click("Fly on")
+  tab.key_down("space")
+  wait(500ms)
+  expect is_on(tab, "Smoke")
+  tab.key_up("space")
+  expect not tab.is_visible("Fly on")
 }

@@ -1,18 +1,69 @@
 // The flight that's on screen, and who is flying it.
+import ./input
 import ./rules/autopilot { Autopilot }
 import ./rules/flight { Flight }
-import ./rules/ticks { tick_seconds }
+import ./rules/ticks { tick_seconds, ticks_per_second }
+import ./rules/villages { Village }
 
-pub var flight = Flight(:puddle, 2)
+// The display behind the menu starts partway through, so that there's already a letter to see.
+const display_head_start = 9 * ticks_per_second
+
+pub type Phase = menu | flying | paused | landed
+
+pub var phase = Phase.menu
+pub var flight = display_over(:puddle)
 var autopilot = Autopilot()
 
 // Time that has passed, but doesn't yet make a whole tick.
-var spare_seconds = 0.0
+pub var spare_seconds = 0.0
+
+pub fn show_menu(village: Village) {
+  @phase = :menu
+  @flight = display_over(village)
+  @autopilot = Autopilot()
+}
+
+pub fn take_off(village: Village) {
+  @phase = :flying
+  @flight = new_flight(village)
+  @spare_seconds = 0.0
+  input.let_go()
+}
+
+pub fn pause() {
+  if @phase == :flying { @phase = :paused }
+  input.let_go()
+}
+
+pub fn resume() {
+  if @phase == :paused { @phase = :flying }
+}
 
 pub fn advance(seconds: F64) {
+  if @phase == :paused { return }
   @spare_seconds += seconds
   while @spare_seconds >= tick_seconds {
     @spare_seconds -= tick_seconds
-    @flight.tick(@autopilot.controls(@flight))
+    if @phase == :menu { tick_display() } else { tick_flight() }
   }
+}
+
+fn tick_flight() {
+  @flight.tick(input.take_controls(@flight.plane))
+  if @phase == :flying and @flight.is_over() { land() }
+}
+
+fn land() { @phase = :landed }
+
+fn tick_display() {
+  @flight.tick(@autopilot.controls(@flight))
+  if @flight.is_over() { show_menu(@flight.village) }
+}
+
+fn new_flight(village: Village) -> Flight { Flight(village, Random.below(1_000_000)) }
+
+fn display_over(village: Village) -> Flight {
+  var display = new_flight(village), pilot = Autopilot()
+  for _ in 0..display_head_start { display.tick(pilot.controls(display)) }
+  display
 }

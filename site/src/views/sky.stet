@@ -1,6 +1,9 @@
 // The canvas, and the loop that moves the game on and paints it.
 import browser
 import ../game
+import ../input
+import ../rules/flight { Trail }
+import ../scene/camera { Camera }
 import ../scene/picture { paint }
 import ../scene/skywriting { make_stamps }
 
@@ -13,7 +16,25 @@ pub view Sky() {
     role="img"
     aria-label="The sky over the village"
     on.mount={await animate(element)}
+    on.pointerdown={follow_pointer(event)}
+    on.pointermove={follow_pointer(event)}
+    on.pointerup={input.set_mouse_trail(:clear)}
+    on.pointercancel={input.set_mouse_trail(:clear)}
+    on.contextmenu.prevent={}
   ></canvas>
+}
+
+fn follow_pointer(event: PointerEvent) {
+  camera = Camera { width: event.width, height: event.height }
+  input.point_at(camera.place_at(event.x, event.y))
+  if not event.touch and not event.pen { input.set_mouse_trail(trail_from_buttons(event)) }
+}
+
+// A second button sends no pointerdown of its own, so this asks which buttons are down now.
+fn trail_from_buttons(event: PointerEvent) -> Trail {
+  mouse = browser.event_of(event.handle)?.as<MouseEvent>() else return :clear
+  (is_left_down, is_right_down) = ((mouse.buttons & 1) != 0, (mouse.buttons & 2) != 0)
+  if is_right_down { :wash } else if is_left_down { :smoke } else { :clear }
 }
 
 fn animate(canvas: HTMLCanvasElement) {

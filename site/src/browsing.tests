@@ -1,0 +1,37 @@
+// Steps and questions that the page tests share.
+import test_tabs { BrowserTab, css, open_tab }
+
+// Every frame has to be painted, so tests fly at the lowest rate that keeps true time.
+pub fn open_game() -> BrowserTab {
+  tab = open_tab("/")
+  tab.set_frame_rate(4)
+  tab
+}
+
+pub fn take_off(village: Str = "Little Puddle") -> BrowserTab {
+  tab = open_game()
+  tab.click(css(".village strong", text: village))
+  tab.click("Take off")
+  tab
+}
+
+// Where a place in the scene is, in a window of 1280 by 800.
+pub fn on_screen(x: F64, y: F64) -> (F64, F64) { (640.0 + x / 1.2, (y + 370.0) / 1.2) }
+
+pub fn point_to(tab: BrowserTab, x: F64, y: F64) {
+  (across, down) = on_screen(x, y)
+  tab.point_at(css("#sky"), across, down)
+}
+
+// The sky where letters go is dark, and every smoke is bright.
+pub fn is_smoky(tab: BrowserTab, x: F64, y: F64) -> Bool {
+  (across, down) = on_screen(x, y)
+  color = tab.color_at(css("#sky"), across, down)
+  max(color.r, color.g) > 175
+}
+
+pub fn numbers(tab: BrowserTab, selector: Str) -> List<Int> {
+  tab.texts(css(selector)).map(text => {
+    text.replace("%", "").to_int() else panic("that isn't a number")
+  })
+}

@@ -1,0 +1,72 @@
+// What the player is holding and pointing at, and the controls that this amounts to.
+import ./rules/flight { Controls, Trail }
+import ./rules/plane { Plane, Stick }
+import ./rules/vector { Vector }
+
+pub type Command = pull | push | roll | smoke | wash
+
+// Keys go by their place on the keyboard, so neither its layout nor Shift changes them.
+pub table command_for(code: Str) -> Command? {
+  "ArrowUp" or "KeyW"                   => :pull
+  "ArrowDown" or "KeyS"                 => :push
+  "ArrowLeft" or "ArrowRight" or "KeyA" or "KeyD" => :roll
+  "Space"                               => :smoke
+  "KeyX" or "ShiftLeft" or "ShiftRight" => :wash
+  else                                  => none
+}
+
+var held_keys = Set<Text>()
+var held_levers = Set<Trail>()
+var mouse_trail = Trail.clear
+var wants_roll = false
+
+// The plane is led to this place, until a key takes over the stick.
+pub var target: Vector? = none
+
+pub fn press_key(code: Str) {
+  command = command_for(code) else return
+  if @held_keys.has(code) { return }
+  @held_keys.add(code)
+  if command == :roll { @wants_roll = true }
+  if command is :pull | :push | :roll { @target = none }
+}
+
+pub fn release_key(code: Str) { @held_keys.swap_remove(code) }
+pub fn hold_lever(trail: Trail) { @held_levers.add(trail) }
+pub fn release_lever(trail: Trail) { @held_levers.swap_remove(trail) }
+pub fn set_mouse_trail(trail: Trail) { @mouse_trail = trail }
+
+pub fn point_at(place: Vector) {
+  if not is_held(:pull) and not is_held(:push) { @target = place }
+}
+
+pub fn let_go() {
+  @held_keys = Set<Text>()
+  @held_levers = Set<Trail>()
+  @mouse_trail = :clear
+  @wants_roll = false
+  @target = none
+}
+
+// This uses up a press of the roll key, so that each press rolls the plane once.
+pub fn take_controls(plane: Plane) -> Controls {
+  stick = match @target {
+    some(place) => plane.stick_toward(place)
+    none => Stick { pull: pull_from_keys(), is_rolled: plane.is_rolled != @wants_roll }
+  }
+
+  @wants_roll = false
+  Controls { stick, trail: chosen_trail() }
+}
+
+fn pull_from_keys() -> F64 {
+  (if is_held(:pull) { 1.0 } else { 0.0 }) - (if is_held(:push) { 1.0 } else { 0.0 })
+}
+
+fn chosen_trail() -> Trail {
+  if is_held(:wash) or @held_levers.has(:wash) or @mouse_trail == :wash { return :wash }
+  if is_held(:smoke) or @held_levers.has(:smoke) or @mouse_trail == :smoke { return :smoke }
+  :clear
+}
+
+fn is_held(command: Command) -> Bool { @held_keys.any(code => command_for(code) == command) }

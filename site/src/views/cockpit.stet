@@ -1,0 +1,58 @@
+// The controls that are on screen during a flight.
+import icons { Icon }
+import widgets/dialog { Dialog }
+import ../game
+import ../input
+import ../rules/flight { Trail }
+import ./menu { HowToFly }
+
+// This makes the cruising speed one that suits a biplane.
+const knots_per_speed = 0.5
+
+pub view Cockpit() {
+  live knots = (game.flight.plane.speed * knots_per_speed).round()
+
+  <div class="cockpit">
+    <Lever trail={:smoke} label="Smoke" hint="Left button or Space"/>
+    <Lever trail={:wash} label="Scrub" hint="Right button or X"/>
+    <p class="airspeed" class.stalled={game.flight.plane.is_stalled}>
+      <strong id="knots">{@knots.to_fixed(0)}</strong>
+      " knots"
+    </p>
+    <button class="plain pause" aria-label="Pause" on.click={game.pause()}>
+      <Icon name={icons.pause}/>
+    </button>
+  </div>
+}
+
+// A lever works for as long as it's held. Its empty on.pointermove keeps it hearing a pointer that
+// slides off, so that it's never left on.
+view Lever(trail: Trail, label: Str, hint: Str) {
+  <button
+    class="plain lever"
+    tabindex="-1"
+    aria-label={label}
+    aria-pressed={game.flight.trail == trail}
+    on.pointerdown={input.hold_lever(trail)}
+    on.pointermove={}
+    on.pointerup={input.release_lever(trail)}
+    on.pointercancel={input.release_lever(trail)}
+    on.contextmenu.prevent={}
+  >
+    <strong>{label}</strong>
+    <small class="with-mouse">{hint}</small>
+    <small class="with-touch">"Hold"</small>
+  </button>
+}
+
+pub view PauseDialog() {
+  <Dialog class="paper" aria-label="Paused" on.close={game.resume()}>
+    <h2>"Paused"</h2>
+    <HowToFly/>
+    <div class="row">
+      <button class="primary" autofocus on.click={game.resume()}>"Fly on"</button>
+      <button on.click={game.take_off(game.flight.village)}>"Start again"</button>
+      <button on.click={game.show_menu(game.flight.village)}>"Villages"</button>
+    </div>
+  </Dialog>
+}

@@ -1,0 +1,75 @@
+// The first screen: what the job is, where to fly, and how.
+import ../game
+import ../rules/villages { Village, mascots_of }
+import ./portrait { Portrait }
+
+pub view Menu() {
+  live village = game.flight.village
+
+  <section class="poster paper">
+    <hgroup>
+      <p class="kicker">"Pilot wanted for election day"</p>
+      <h1>"Results in " <em>"Colored Smoke"</em></h1>
+    </hgroup>
+    <p>
+      "The village is choosing a mascot. Write the leader’s initial in the sky, and scrub out "
+      "what no longer belongs when the count changes. The crowd will cheer for whatever it can read."
+    </p>
+    <div class="villages" role="group" aria-label="Village">
+      for choice in Village.all {
+        <VillageButton village={choice} is_chosen={choice == @village}/>
+      }
+    </div>
+    <p class="terms">
+      "The last box arrives with "
+      <strong>"{@village.final_seconds} seconds"</strong>
+      " of flying left."
+    </p>
+    <button class="primary" autofocus on.click={game.take_off(@village)}>"Take off"</button>
+    <HowToFly/>
+  </section>
+}
+
+view VillageButton(village: Village, is_chosen: Bool) {
+  <button class="plain village" aria-pressed={is_chosen} on.click={game.show_menu(village)}>
+    <span>
+      <strong>{village.title}</strong>
+      <small>{village.weather}</small>
+    </span>
+    <span class="faces">
+      for mascot in mascots_of(village) { <Portrait mascot={mascot}/> }
+    </span>
+  </button>
+}
+
+pub view HowToFly() {
+  <dl class="how">
+    <div class="with-mouse">
+      <dt>"Mouse"</dt>
+      <dd>"Point to lead the plane. Hold the left button for smoke, or the right to scrub."</dd>
+    </div>
+    <div class="with-mouse">
+      <dt>"Keys"</dt>
+      <dd>
+        <kbd>"↑"</kbd>
+        " pull, "
+        <kbd>"↓"</kbd>
+        " push, "
+        <kbd>"←"</kbd>
+        " or "
+        <kbd>"→"</kbd>
+        " roll over."
+        <br/>
+        "Hold " <kbd>"Space"</kbd> " for smoke, " <kbd>"X"</kbd> " to scrub."
+      </dd>
+    </div>
+    <div class="with-touch">
+      <dt>"Touch"</dt>
+      <dd>"Lead the plane with one finger. Hold Smoke or Scrub with another."</dd>
+    </div>
+    <div>
+      <dt>"Tip"</dt>
+      <dd>"Long climbs stall. Fly uprights downward."</dd>
+    </div>
+  </dl>
+}
