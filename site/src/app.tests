@@ -20,8 +20,8 @@ test "smoke is drawn where the plane flew while Space was held" {
   tab.key_up("space")
   wait(2s)
   expect not is_on(tab, "Smoke")
-  expect is_smoky(tab, -280.0, 120.0) and is_smoky(tab, -80.0, 120.0)
-  expect not is_smoky(tab, 60.0, 120.0) and not is_smoky(tab, -80.0, 60.0)
+  expect is_smoky(tab, -280.0, -160.0) and is_smoky(tab, -80.0, -160.0)
+  expect not is_smoky(tab, 60.0, -160.0) and not is_smoky(tab, -80.0, -100.0)
 }
 
 test "pulling climbs and loses speed, but after a roll it dives and gains it" {
@@ -40,12 +40,12 @@ test "pulling climbs and loses speed, but after a roll it dives and gains it" {
 
 test "the plane follows the mouse, and writes while its button is down" {
   tab = take_off()
-  point_to(tab, 300.0, -120.0)
+  point_to(tab, 300.0, 120.0)
   tab.pointer_down()
   wait(4s)
   tab.pointer_up()
   wait(250ms)
-  expect is_smoky(tab, 0.0, -4.0) and not is_smoky(tab, 0.0, 120.0)
+  expect is_smoky(tab, 0.0, -13.0) and not is_smoky(tab, 0.0, -160.0)
   expect not is_on(tab, "Smoke")
 }
 

@@ -11,16 +11,19 @@ const display_head_start = 9 * ticks_per_second
 pub type Phase = menu | flying | paused | landed
 
 pub var phase = Phase.menu
-pub var flight = display_over(:puddle)
+pub var flight = new_flight(:puddle)
 var autopilot = Autopilot()
 
 // Time that has passed, but doesn't yet make a whole tick.
 pub var spare_seconds = 0.0
 
+task open_menu { show_menu(:puddle) }
+
 pub fn show_menu(village: Village) {
   @phase = :menu
-  @flight = display_over(village)
+  @flight = new_flight(village)
   @autopilot = Autopilot()
+  for _ in 0..display_head_start { @flight.tick(@autopilot.controls(@flight)) }
 }
 
 pub fn take_off(village: Village) {
@@ -61,9 +64,3 @@ fn tick_display() {
 }
 
 fn new_flight(village: Village) -> Flight { Flight(village, Random.below(1_000_000)) }
-
-fn display_over(village: Village) -> Flight {
-  var display = new_flight(village), pilot = Autopilot()
-  for _ in 0..display_head_start { display.tick(pilot.controls(display)) }
-  display
-}

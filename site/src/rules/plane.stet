@@ -31,7 +31,7 @@ const airspace_bottom = 310.0
 pub data Stick { pull: F64 = 0.0, is_rolled: Bool = false }
 
 pub data Plane {
-  position: Vector = Vector { x: -330.0, y: 120.0 },
+  position: Vector = Vector { x: -330.0, y: -160.0 },
   heading: F64 = 0.0,
   speed: F64 = cruise_speed,
   is_rolled: Bool = false,
