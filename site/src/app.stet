@@ -1,5 +1,6 @@
 import ./game
 import ./input
+import ./views/boards { Announcement, CountBoard, CrowdBoard }
 import ./views/cockpit { Cockpit, PauseDialog }
 import ./views/menu { Menu }
 import ./views/sky { Sky }
@@ -31,7 +32,12 @@ view Page() {
   >
     <Sky/>
     if game.phase == :menu { <Menu/> }
-    if game.phase is :flying | :paused { <Cockpit/> }
+    if game.phase is :flying | :paused {
+      <CountBoard/>
+      <Announcement/>
+      <CrowdBoard/>
+      <Cockpit/>
+    }
     if game.phase == :paused { <PauseDialog/> }
   </main>
 }

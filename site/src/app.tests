@@ -24,18 +24,22 @@ test "smoke is drawn where the plane flew while Space was held" {
   expect not is_smoky(tab, 60.0, -160.0) and not is_smoky(tab, -80.0, -100.0)
 }
 
-test "pulling climbs and loses speed, but after a roll it dives and gains it" {
-  is_rolled = each(false, true)
-  tab = take_off()
-  expect numbers(tab, "#knots") == [75]
-  if is_rolled { tab.press("left") }
+fn knots_after_pulling(tab: BrowserTab) -> Int {
   wait(500ms)
+  expect numbers(tab, "#knots") == [75]
   tab.key_down("up")
   wait(500ms)
   tab.key_up("up")
   wait(500ms)
-  knots = numbers(tab, "#knots")[0]
-  expect if is_rolled { knots > 85 } else { knots < 65 }
+  numbers(tab, "#knots")[0]
+}
+
+test "pulling climbs, and loses speed" { expect knots_after_pulling(take_off()) < 65 }
+
+test "after a roll, pulling dives and gains speed" {
+  tab = take_off()
+  tab.press("left")
+  expect knots_after_pulling(tab) > 85
 }
 
 test "the plane follows the mouse, and writes while its button is down" {

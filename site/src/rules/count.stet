@@ -65,6 +65,8 @@ fn with_box(tally: [Int; candidate_count], box: BallotBox) -> [Int; candidate_co
   sums
 }
 
+pub fn Count.latest_box(self) -> BallotBox { @boxes[@opened - 1] }
+
 pub fn Count.leader(self) -> Candidate {
   claim every votes in @tally { votes <= @tally[result] }
 

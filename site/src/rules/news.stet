@@ -1,0 +1,25 @@
+// What the village has to say about a flight.
+import ./ballot { Candidate, candidate_count, highest }
+import ./count { Count, box_count }
+import ./flight { Flight }
+
+// The announcement that came with the latest box.
+pub fn announcement(flight: Flight) -> Text {
+  (count, leader) = (flight.count, flight.leader())
+  standing = if count.opened == 1 {
+    "{leader.title} leads. Write the {leader.initial}!"
+  } else if leader_before_latest_box(count) == count.leader() {
+    "{leader.title} holds on. Keep the {leader.initial} tidy!"
+  } else {
+    "{leader.title} takes the lead. Change it to {leader.initial}!"
+  }
+
+  if count.opened < box_count { return "Box {count.opened}: {standing}" }
+  "Last box, in with {count.final_seconds} seconds to fly: {standing}"
+}
+
+fn leader_before_latest_box(count: Count) -> Candidate {
+  var tally = count.tally
+  for candidate in 0..candidate_count { tally[candidate] -= count.latest_box().votes[candidate] }
+  highest(tally)
+}
