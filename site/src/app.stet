@@ -32,7 +32,7 @@ view Page() {
   >
     <Sky/>
     if game.phase == :menu { <Menu/> }
-    if game.phase is :flying | :paused {
+    if game.is_in_flight {
       <CountBoard/>
       <Announcement/>
       <CrowdBoard/>

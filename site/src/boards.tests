@@ -1,5 +1,5 @@
-import test_tabs { css, wait }
-import ./browsing { numbers, open_game, take_off }
+import test_tabs { BrowserTab, css, wait }
+import ./browsing { numbers, on_screen, open_game, take_off }
 
 with test_tabs
 
@@ -48,4 +48,26 @@ test "a pause stops the clock, and starting again resets it and clears the sky" 
   tab.click("Pause")
   tab.click("Start again")
   expect tab.texts(css("#clock, #reading")) == ["90 s", "The crowd sees an empty sky."]
+}
+
+// The guide is a pale band, so it's lighter than the bare sky at the same height.
+fn has_guide(tab: BrowserTab, x: F64, y: F64) -> Bool {
+  (across, down) = on_screen(x, y)
+  bare = [20.0, 330.0, 950.0].map(edge => Int(tab.color_at(css("#sky"), edge, down).r)).sorted()[0]
+  tab.color_at(css("#sky"), across, down).r > bare + 20
+}
+
+test "the guide in the sky is the leader's initial" {
+  tab = take_off()
+  wait(250ms)
+  guide = (has_guide(tab, 0.0, -220.0), has_guide(tab, 180.0, -70.0), has_guide(tab, 60.0, 25.0))
+  shown = match guide {
+    (true, false, false) => "Cow"
+    (true, true, false) => "Owl"
+    (true, false, true) => "Goose"
+    (false, true, false) => "Unicorn"
+    else => "no letter"
+  }
+
+  expect tab.texts(css(".ahead .name")) == [shown]
 }

@@ -23,11 +23,14 @@ pub fn point_to(tab: BrowserTab, x: F64, y: F64) {
   tab.point_at(css("#sky"), across, down)
 }
 
-// The sky where letters go is dark, and every smoke is bright.
+// The sky where letters go is dark, and every smoke is bright. This looks to both sides of the
+// place, since a cross that marks stray smoke can cover one of them.
 pub fn is_smoky(tab: BrowserTab, x: F64, y: F64) -> Bool {
   (across, down) = on_screen(x, y)
-  color = tab.color_at(css("#sky"), across, down)
-  max(color.r, color.g) > 175
+  [-8.0, 8.0].any(aside => {
+    color = tab.color_at(css("#sky"), across + aside, down)
+    max(color.r, color.g) > 175
+  })
 }
 
 pub fn numbers(tab: BrowserTab, selector: Str) -> List<Int> {

@@ -14,6 +14,8 @@ pub var phase = Phase.menu
 pub var flight = new_flight(:puddle)
 var autopilot = Autopilot()
 
+pub live is_in_flight = @phase is :flying | :paused
+
 // Time that has passed, but doesn't yet make a whole tick.
 pub var spare_seconds = 0.0
 

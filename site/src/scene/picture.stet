@@ -1,23 +1,40 @@
 // Paints one frame, from the back of the scene to the front.
 import browser
 import ../rules/flight { Flight }
+import ../rules/vector { Vector }
 import ./backdrop { draw_backdrop }
 import ./biplane { draw_plane }
 import ./camera { Camera }
-import ./shapes { Pen }
+import ./hints { cross_out_strays, draw_letter_guide, draw_target }
+import ./shapes { Pen, placed }
 import ./skywriting { Stamps, draw_smoke }
 import ./street { draw_street }
 import ./villagers { draw_crowd, draw_van }
 
-// `seconds` only drives what's for show, such as the clouds and the propeller.
-pub fn paint(pen: Pen, stamps: Stamps, flight: Flight, seconds: F64) {
-  camera = fit_to_screen(pen)
+pub data Frame {
+  // This only drives what's for show, such as the clouds and the propeller.
+  seconds: F64,
+  seconds_since_tick: F64,
+  shows_hints: Bool,
+  target: Vector?,
+}
+
+pub fn paint(pen: Pen, stamps: Stamps, flight: Flight, frame: Frame) {
+  (camera, seconds) = (fit_to_screen(pen), frame.seconds)
   draw_backdrop(pen, camera, flight.village, seconds)
   draw_street(pen, flight.village, camera.side(), seconds)
   draw_van(pen, flight.count)
   draw_crowd(pen, flight, camera.side(), seconds)
+  if frame.shows_hints { draw_letter_guide(pen, flight) }
   draw_smoke(pen, stamps, flight)
-  draw_plane(pen, flight.plane, flight.trail, seconds)
+  if frame.shows_hints {
+    cross_out_strays(pen, flight)
+    if frame.target is some(target) { draw_target(pen, target) }
+  }
+
+  // Frames fall between ticks, so the plane would judder if it weren't carried on a little.
+  ahead = flight.plane.velocity() * frame.seconds_since_tick
+  placed(pen, ahead.x, ahead.y, () => draw_plane(pen, flight.plane, flight.trail, seconds))
 }
 
 fn fit_to_screen(pen: Pen) -> Camera {

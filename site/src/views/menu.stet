@@ -68,8 +68,8 @@ pub view HowToFly() {
       <dd>"Lead the plane with one finger. Hold Smoke or Scrub with another."</dd>
     </div>
     <div>
-      <dt>"Tip"</dt>
-      <dd>"Long climbs stall. Fly uprights downward."</dd>
+      <dt>"Tips"</dt>
+      <dd>"Write over the dots, and scrub the crosses. Long climbs stall, so dive first."</dd>
     </div>
   </dl>
 }

@@ -4,7 +4,7 @@ import ../game
 import ../input
 import ../rules/flight { Trail }
 import ../scene/camera { Camera }
-import ../scene/picture { paint }
+import ../scene/picture { Frame, paint }
 import ../scene/skywriting { make_stamps }
 
 // A longer gap between frames counts as this long, so that a hiccup can't cost a letter.
@@ -37,12 +37,21 @@ fn trail_from_buttons(event: PointerEvent) -> Trail {
   if is_right_down { :wash } else if is_left_down { :smoke } else { :clear }
 }
 
+fn frame_at(seconds: F64) -> Frame {
+  Frame {
+    seconds,
+    seconds_since_tick: game.spare_seconds,
+    shows_hints: game.is_in_flight,
+    target: input.target,
+  }
+}
+
 fn animate(canvas: HTMLCanvasElement) {
   pen = canvas.get_context("2d") else return
   stamps = make_stamps()
   var last_frame = await Window.next_frame()
   loop {
-    paint(pen, stamps, game.flight, last_frame / 1000.0)
+    paint(pen, stamps, game.flight, frame_at(last_frame / 1000.0))
     now = await Window.next_frame()
     game.advance(min(now - last_frame, longest_frame_ms) / 1000.0)
     last_frame = now
