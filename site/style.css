@@ -28,6 +28,12 @@ main {
   background: var(--ink);
 }
 
+.at-landed {
+  grid-template:
+    "gazette . count" auto
+    "gazette . crowd" minmax(0, 1fr) / 21em 1fr 16em;
+}
+
 main :is(p, dl, dd, h1, h2, ul, ol) { margin: 0 }
 main :is(ul, ol) { padding: 0; list-style: none }
 main :is(button, dt, dd) { font-size: 1em }
@@ -90,6 +96,13 @@ main :is(small, kbd) { font-size: 0.85em }
     font-size: clamp(11px, 1.5vh, 17px);
   }
 
+  .at-landed {
+    grid-template:
+      "gazette gazette" minmax(0, 1fr)
+      "count crowd" auto / 1fr 1fr;
+  }
+
+  .at-landed #sky { height: calc(100% - 11em) }
   :is(.at-flying, .at-paused) #sky { height: calc(100% - 5.2em) }
   .poster { width: min(100%, 36em); justify-self: center; gap: 0.55em; padding: 1em }
 }

@@ -2,6 +2,7 @@ import ./game
 import ./input
 import ./views/boards { Announcement, CountBoard, CrowdBoard }
 import ./views/cockpit { Cockpit, PauseDialog }
+import ./views/gazette { Gazette }
 import ./views/menu { Menu }
 import ./views/sky { Sky }
 
@@ -31,11 +32,15 @@ view Page() {
     on.keyup={input.release_key(event.code)}
   >
     <Sky/>
-    if game.phase == :menu { <Menu/> }
-    if game.is_in_flight {
+    if game.phase == :landed { <Gazette/> }
+    if game.phase == :menu {
+      <Menu/>
+    } else {
       <CountBoard/>
-      <Announcement/>
       <CrowdBoard/>
+    }
+    if game.is_in_flight {
+      <Announcement/>
       <Cockpit/>
     }
     if game.phase == :paused { <PauseDialog/> }

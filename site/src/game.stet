@@ -18,6 +18,7 @@ pub live is_in_flight = @phase is :flying | :paused
 
 // Time that has passed, but doesn't yet make a whole tick.
 pub var spare_seconds = 0.0
+pub var seconds_cheered = 0.0
 
 task open_menu { show_menu(:puddle) }
 
@@ -46,6 +47,7 @@ pub fn resume() {
 
 pub fn advance(seconds: F64) {
   if @phase == :paused { return }
+  if @phase == :landed { @seconds_cheered += seconds }
   @spare_seconds += seconds
   while @spare_seconds >= tick_seconds {
     @spare_seconds -= tick_seconds
@@ -58,7 +60,10 @@ fn tick_flight() {
   if @phase == :flying and @flight.is_over() { land() }
 }
 
-fn land() { @phase = :landed }
+fn land() {
+  @phase = :landed
+  @seconds_cheered = 0.0
+}
 
 fn tick_display() {
   @flight.tick(@autopilot.controls(@flight))

@@ -23,3 +23,25 @@ fn leader_before_latest_box(count: Count) -> Candidate {
   for candidate in 0..candidate_count { tally[candidate] -= count.latest_box().votes[candidate] }
   highest(tally)
 }
+
+pub data Report { headline: Text, story: Text }
+
+// The next day's paper.
+pub fn report(flight: Flight) -> Report {
+  winner = flight.leader()
+  outcome = "{winner.title} won with {flight.count.tally[flight.count.leader()]} votes"
+  match flight.crowds_pick() {
+    none => Report {
+      headline: "Village stares at empty sky",
+      story: "{outcome}, but there was no smoke to read, and everyone went home to tea.",
+    }
+    some(pick) if pick == winner => Report {
+      headline: "Three cheers for {winner.title}!",
+      story: "{outcome}, and the crowd read the {winner.initial} in the sky.",
+    }
+    some(pick) => Report {
+      headline: "{pick.title} cheered by mistake",
+      story: "{outcome}, but the crowd read the smoke as {pick.initial}. Nobody has the heart to tell {pick.title}.",
+    }
+  }
+}

@@ -1,3 +1,4 @@
+import ./autopilot { flown }
 import ./flight { Controls }
 
 // In this election, the leaders have 34, 72, 96, 119 and 143 votes: Owl twice, Unicorn, Goose
@@ -17,4 +18,15 @@ test "each box is announced with what it means for the pilot" {
     "Box 4: Goose takes the lead. Change it to G!",
     "Last box, in with 30 seconds to fly: Goose holds on. Keep the G tidy!",
   ]
+}
+
+test "the paper names the real winner, and whoever was cheered" {
+  expect report(flown(:puddle, 2)) == Report {
+    headline: "Three cheers for Goose!",
+    story: "Goose won with 143 votes, and the crowd read the G in the sky.",
+  }
+
+  mistaken = report(flown(:puddle, 2, piloted_seconds: 29))
+  expect mistaken.headline == "Owl cheered by mistake"
+  expect mistaken.story.starts_with("Goose won with 143 votes, but the crowd read the smoke as O.")
 }

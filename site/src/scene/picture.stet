@@ -5,28 +5,40 @@ import ../rules/vector { Vector }
 import ./backdrop { draw_backdrop }
 import ./biplane { draw_plane }
 import ./camera { Camera }
+import ./celebration { Faces, draw_balloons, draw_confetti, load_faces }
 import ./hints { cross_out_strays, draw_letter_guide, draw_target }
 import ./shapes { Pen, placed }
-import ./skywriting { Stamps, draw_smoke }
+import ./skywriting { Stamps, draw_smoke, make_stamps }
 import ./street { draw_street }
 import ./villagers { draw_crowd, draw_van }
+
+// The pictures that are prepared once, and used in every frame.
+pub type Art { stamps: Stamps, faces: Faces }
+
+pub fn Art.new() -> Art { Art { stamps: make_stamps(), faces: load_faces() } }
 
 pub data Frame {
   // This only drives what's for show, such as the clouds and the propeller.
   seconds: F64,
   seconds_since_tick: F64,
+  seconds_cheered: F64,
   shows_hints: Bool,
   target: Vector?,
 }
 
-pub fn paint(pen: Pen, stamps: Stamps, flight: Flight, frame: Frame) {
+pub fn paint(pen: Pen, art: Art, flight: Flight, frame: Frame) {
   (camera, seconds) = (fit_to_screen(pen), frame.seconds)
   draw_backdrop(pen, camera, flight.village, seconds)
   draw_street(pen, flight.village, camera.side(), seconds)
   draw_van(pen, flight.count)
+  if flight.is_over() and flight.crowds_pick() is some(pick) {
+    draw_balloons(pen, art.faces, pick, frame.seconds_cheered)
+    draw_confetti(pen, camera, pick, frame.seconds_cheered)
+  }
+
   draw_crowd(pen, flight, camera.side(), seconds)
   if frame.shows_hints { draw_letter_guide(pen, flight) }
-  draw_smoke(pen, stamps, flight)
+  draw_smoke(pen, art.stamps, flight)
   if frame.shows_hints {
     cross_out_strays(pen, flight)
     if frame.target is some(target) { draw_target(pen, target) }

@@ -57,4 +57,9 @@ li {
 
 @media (max-aspect-ratio: 1) {
   .board { align-self: stretch; align-content: space-between }
+
+  /* Under the finished letter, there's only room for the figures. */
+  :global(.at-landed) :is(header, .note) { display: none }
+  :global(.at-landed) li { padding-block: 0.1em }
+  :global(.at-landed) li > :global(:first-child) { font-size: 0.8em }
 }

@@ -4,8 +4,7 @@ import ../game
 import ../input
 import ../rules/flight { Trail }
 import ../scene/camera { Camera }
-import ../scene/picture { Frame, paint }
-import ../scene/skywriting { make_stamps }
+import ../scene/picture { Art, Frame, paint }
 
 // A longer gap between frames counts as this long, so that a hiccup can't cost a letter.
 const longest_frame_ms = 250.0
@@ -41,6 +40,7 @@ fn frame_at(seconds: F64) -> Frame {
   Frame {
     seconds,
     seconds_since_tick: game.spare_seconds,
+    seconds_cheered: game.seconds_cheered,
     shows_hints: game.is_in_flight,
     target: input.target,
   }
@@ -48,10 +48,10 @@ fn frame_at(seconds: F64) -> Frame {
 
 fn animate(canvas: HTMLCanvasElement) {
   pen = canvas.get_context("2d") else return
-  stamps = make_stamps()
+  art = Art()
   var last_frame = await Window.next_frame()
   loop {
-    paint(pen, stamps, game.flight, frame_at(last_frame / 1000.0))
+    paint(pen, art, game.flight, frame_at(last_frame / 1000.0))
     now = await Window.next_frame()
     game.advance(min(now - last_frame, longest_frame_ms) / 1000.0)
     last_frame = now

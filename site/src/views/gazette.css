@@ -1,0 +1,18 @@
+.gazette {
+  grid-area: gazette;
+  display: grid;
+  gap: 0.75em;
+  max-height: 100%;
+  padding: 1.1em;
+  overflow-y: auto;
+}
+
+.kicker { padding-bottom: 0.5em; border-bottom: 4px double var(--ink); text-align: center }
+h1 { font-size: 2.2em; line-height: 1.05; text-align: center; outline: none }
+.choices { display: flex; flex-wrap: wrap; gap: 0.4em }
+.choices button { flex: 1 1 auto }
+
+@media (max-aspect-ratio: 1) {
+  .gazette { gap: 0.5em }
+  h1 { font-size: 1.8em }
+}
