@@ -80,6 +80,11 @@ main :is(small, kbd) { font-size: 0.85em }
   color: var(--faded-ink);
 }
 
+.rosette { display: flex; flex: none; color: #b3a88f }
+.rosette svg { width: 1em; height: 1em; stroke-width: 1.6 }
+.rosette.earned { color: #b3261a }
+.rosette.earned svg { fill: #ffc93c }
+
 .portrait { width: 2.4em; height: 2.4em; padding: 0.15em; border-radius: 50% }
 
 @media (pointer: coarse) { .with-mouse { display: none !important } }

@@ -1,5 +1,5 @@
-import test_tabs { css, wait }
-import ./browsing { numbers, take_off }
+import test_tabs { BrowserTab, css, wait }
+import ./browsing { numbers, point_to, take_off }
 
 with test_tabs
 
@@ -36,4 +36,36 @@ test "with no smoke, nobody is cheered" {
   expect tab.texts(css("h1")) == ["Village stares at empty sky"]
   tab.click("Villages")
   expect tab.is_visible("Take off")
+}
+
+// Leads the plane round from the top, an hour of the clock face at a time, and slower on the climb.
+fn write_an_o(tab: BrowserTab) {
+  point_to(tab, 250.0, -220.0)
+  wait(8s)
+  point_to(tab, 0.0, -220.0)
+  wait(1500ms)
+  tab.pointer_down()
+  for hour, quarters in [3, 3, 2, 2, 2, 2, 3, 3, 5, 5, 5, 5, 2] {
+    angle = (-120.0 - 30.0 * F64(hour)).to_radians()
+    point_to(tab, 190.0 * angle.cos(), 220.0 * angle.sin())
+    wait(250ms * quarters)
+  }
+
+  tab.pointer_up()
+}
+
+test "an O written by mouse after the last box wins two rosettes, which outlast a reload" {
+  set_time_limit(5m)
+  tab = take_off()
+  wait(61s)
+  expect tab.texts(css(".ahead .name")) == ["Owl"]
+  write_an_o(tab)
+  wait(14s)
+  expect tab.texts(css("h1")) == ["Three cheers for Owl!"]
+  expect tab.texts(css(".earned + span strong")) == ["True result", "Copperplate"]
+
+  tab.click("Next village")
+  expect tab.texts(css("[aria-pressed=true] strong")) == ["Upper Bramble"]
+  tab.reload()
+  expect tab.count(css(".village:first-child .earned")) == 2 and tab.count(css(".earned")) == 2
 }

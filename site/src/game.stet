@@ -1,7 +1,9 @@
 // The flight that's on screen, and who is flying it.
 import ./input
+import ./logbook
 import ./rules/autopilot { Autopilot }
 import ./rules/flight { Flight }
+import ./rules/rosettes { earned_by }
 import ./rules/ticks { tick_seconds, ticks_per_second }
 import ./rules/villages { Village }
 
@@ -63,6 +65,7 @@ fn tick_flight() {
 fn land() {
   @phase = :landed
   @seconds_cheered = 0.0
+  logbook.record(@flight.village, earned_by(@flight).size)
 }
 
 fn tick_display() {

@@ -9,10 +9,18 @@
 
 .kicker { padding-bottom: 0.5em; border-bottom: 4px double var(--ink); text-align: center }
 h1 { font-size: 2.2em; line-height: 1.05; text-align: center; outline: none }
+
+.rosettes { display: grid; gap: 0.5em; padding-top: 0.7em; border-top: 1px solid var(--rule) }
+.rosettes li { display: flex; align-items: center; gap: 0.5em; line-height: 1.2 }
+.rosettes small { display: block; color: var(--faded-ink) }
+.rosette { font-size: 2em }
+
 .choices { display: flex; flex-wrap: wrap; gap: 0.4em }
 .choices button { flex: 1 1 auto }
 
 @media (max-aspect-ratio: 1) {
   .gazette { gap: 0.5em }
   h1 { font-size: 1.8em }
+  .rosettes { grid-auto-flow: column }
+  .rosettes small { display: none }
 }

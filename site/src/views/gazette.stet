@@ -1,6 +1,9 @@
 // The last screen: the village paper's report of the flight.
+import icons { Icon }
 import ../game
 import ../rules/news { report }
+import ../rules/rosettes { Rosette }
+import ../rules/villages { Village }
 
 pub view Gazette() {
   live village = game.flight.village
@@ -11,9 +14,32 @@ pub view Gazette() {
     // Space may still be held for smoke, so the focus mustn't land on a button.
     <h1 tabindex="-1" autofocus>{@article.headline}</h1>
     <p id="story">{@article.story}</p>
+    <ul class="rosettes">
+      for rosette in Rosette.all {
+        <Award rosette={rosette} is_earned={rosette.is_earned(game.flight)}/>
+      }
+    </ul>
     <div class="choices">
       <button class="primary" on.click={game.take_off(@village)}>"Fly again"</button>
-      <button on.click={game.show_menu(@village)}>"Villages"</button>
+      if game.flight.is_read_right() and Village.all.get(Int(@village) + 1) is some(next) {
+        <button on.click={game.show_menu(next)}>"Next village"</button>
+      } else {
+        <button on.click={game.show_menu(@village)}>"Villages"</button>
+      }
     </div>
   </article>
+}
+
+view Award(rosette: Rosette, is_earned: Bool) {
+  <li>
+    <span
+      class="rosette"
+      class.earned={is_earned}
+      role="img"
+      aria-label={if is_earned { "Earned" } else { "Missed" }}
+    >
+      <Icon name={icons.award}/>
+    </span>
+    <span><strong>{rosette.title}</strong><small>{rosette.goal()}</small></span>
+  </li>
 }

@@ -2,6 +2,7 @@ h1 { font-size: 1.7em; line-height: 1.05 }
 
 h1 em {
   display: block;
+  width: fit-content;
   padding-bottom: 0.08em;
   font-size: 1.6em;
   color: transparent;
@@ -23,6 +24,8 @@ h1 em {
 
 .village[aria-pressed="true"] { border-color: var(--ink); background: #fff }
 .village strong { display: block; font: bold 1.15em var(--font-heading) }
+.village small { display: flex; align-items: center; gap: 0.3em }
+.best { display: flex; font-size: 1.15em }
 .faces { display: flex; gap: 0.15em }
 .terms { text-align: center; font-size: 0.9em }
 

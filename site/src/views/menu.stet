@@ -1,5 +1,8 @@
 // The first screen: what the job is, where to fly, and how.
+import icons { Icon }
 import ../game
+import ../logbook
+import ../rules/rosettes { Rosette }
 import ../rules/villages { Village, mascots_of }
 import ./portrait { Portrait }
 
@@ -34,12 +37,20 @@ view VillageButton(village: Village, is_chosen: Bool) {
   <button class="plain village" aria-pressed={is_chosen} on.click={game.show_menu(village)}>
     <span>
       <strong>{village.title}</strong>
-      <small>{village.weather}</small>
+      <small><Best rosettes={logbook.best_at(village)}/>{village.weather}</small>
     </span>
     <span class="faces">
       for mascot in mascots_of(village) { <Portrait mascot={mascot}/> }
     </span>
   </button>
+}
+
+view Best(rosettes: Int) {
+  <span class="best" role="img" aria-label="{rosettes} of {Rosette.all.size} rosettes">
+    for place in 0..Rosette.all.size {
+      <span class="rosette" class.earned={place < rosettes}><Icon name={icons.award}/></span>
+    }
+  </span>
 }
 
 pub view HowToFly() {

@@ -1,0 +1,32 @@
+// The three rosettes that a pilot can earn in each village.
+import ./flight { Flight }
+
+const bulletins_needed = 3
+const match_needed = 80
+
+pub table Rosette | title: Str {
+  true_result     | "True result"
+  town_crier      | "Town crier"
+  copperplate     | "Copperplate"
+}
+
+pub fn Rosette.goal(self) -> Text {
+  match self {
+    :true_result => "The crowd cheers for the real winner."
+    :town_crier => "The crowd reads the leader just before {bulletins_needed} or more of the boxes."
+    :copperplate => "The winner is cheered with a match of {match_needed}% or more."
+  }
+}
+
+pub fn Rosette.is_earned(self, flight: Flight) -> Bool {
+  match self {
+    :true_result => flight.is_read_right()
+    :town_crier => flight.bulletins.count(was_right => was_right) >= bulletins_needed
+    :copperplate =>
+      flight.is_read_right() and flight.reading.matches[flight.count.leader()] >= match_needed
+  }
+}
+
+pub fn earned_by(flight: Flight) -> List<Rosette> {
+  Rosette.all.filter(rosette => rosette.is_earned(flight))
+}
