@@ -99,3 +99,12 @@ test "after a pause, Space makes smoke and doesn't press Pause again" {
   tab.key_up("space")
   expect not tab.is_visible("Fly on")
 }
+
+test "sound that's turned off stays off after a reload" {
+  tab = take_off()
+  expect is_on(tab, "Sound")
+  tab.click("Sound")
+  tab.reload()
+  tab.click("Take off")
+  expect not is_on(tab, "Sound")
+}

@@ -6,6 +6,7 @@ import ./rules/flight { Flight }
 import ./rules/rosettes { earned_by }
 import ./rules/ticks { tick_seconds, ticks_per_second }
 import ./rules/villages { Village }
+import ./sound
 
 // The display behind the menu starts partway through, so that there's already a letter to see.
 const display_head_start = 9 * ticks_per_second
@@ -24,6 +25,22 @@ pub var seconds_cheered = 0.0
 
 task open_menu { show_menu(:puddle) }
 
+live engine_speed = @flight.plane.speed.round()
+
+live engine_loudness = if @phase != :flying {
+  0.0
+} else if @flight.trail == :wash {
+  0.09
+} else {
+  0.04
+}
+
+task drone {
+  restart on @engine_speed, @engine_loudness, sound.is_on
+
+  sound.run_engine(@engine_speed, @engine_loudness)
+}
+
 pub fn show_menu(village: Village) {
   @phase = :menu
   @flight = new_flight(village)
@@ -36,6 +53,7 @@ pub fn take_off(village: Village) {
   @flight = new_flight(village)
   @spare_seconds = 0.0
   input.let_go()
+  sound.start()
 }
 
 pub fn pause() {
@@ -58,7 +76,9 @@ pub fn advance(seconds: F64) {
 }
 
 fn tick_flight() {
+  opened_before = @flight.count.opened
   @flight.tick(input.take_controls(@flight.plane))
+  if @flight.count.opened > opened_before { sound.ring_bell() }
   if @phase == :flying and @flight.is_over() { land() }
 }
 
@@ -66,6 +86,7 @@ fn land() {
   @phase = :landed
   @seconds_cheered = 0.0
   logbook.record(@flight.village, earned_by(@flight).size)
+  if @flight.crowds_pick() is not none { sound.strike_up_band(@flight.is_read_right()) }
 }
 
 fn tick_display() {

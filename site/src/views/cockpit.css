@@ -1,7 +1,7 @@
 .cockpit {
   grid-area: cockpit;
   display: grid;
-  grid-template-columns: 1fr auto;
+  grid-template-columns: 1fr auto auto;
   gap: 0.4em;
   color: var(--paper);
 }
@@ -9,7 +9,7 @@
 .cockpit > * { padding: 0.5em 0.8em; border-radius: 0.6em; background: #14163099 }
 
 .lever {
-  grid-column: span 2;
+  grid-column: span 3;
   display: flex;
   align-items: center;
   justify-content: space-between;
@@ -22,7 +22,7 @@
 .stalled { background: var(--primary) }
 
 @media (max-aspect-ratio: 1) {
-  .cockpit { grid-template-columns: 1fr 1fr 4em 3.2em; height: 4em; align-self: end }
+  .cockpit { grid-template-columns: 1fr 1fr 4em 3em 3em; height: 4em; align-self: end }
   .cockpit > * { display: grid; place-content: center; text-align: center; line-height: 1.2 }
   .lever { grid-column: auto; background: #454a7d }
 }

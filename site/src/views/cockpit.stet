@@ -4,6 +4,7 @@ import widgets/dialog { Dialog }
 import ../game
 import ../input
 import ../rules/flight { Trail }
+import ../sound
 import ./menu { HowToFly }
 
 // This makes the cruising speed one that suits a biplane.
@@ -19,7 +20,10 @@ pub view Cockpit() {
       <strong id="knots">{@knots.to_fixed(0)}</strong>
       " knots"
     </p>
-    <button class="plain pause" aria-label="Pause" on.click={game.pause()}>
+    <button class="plain" aria-label="Sound" aria-pressed={sound.is_on} on.click={sound.toggle()}>
+      <Icon name={if sound.is_on { icons.volume_2 } else { icons.volume_x }}/>
+    </button>
+    <button class="plain" aria-label="Pause" on.click={game.pause()}>
       <Icon name={icons.pause}/>
     </button>
   </div>
