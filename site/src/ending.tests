@@ -1,4 +1,4 @@
-import test_tabs { BrowserTab, css, wait }
+import test_tabs { BrowserTab, becomes_true, css, wait }
 import ./browsing { numbers, point_to, take_off }
 
 with test_tabs
@@ -63,6 +63,9 @@ test "an O written by mouse after the last box wins two rosettes, which outlast 
   wait(14s)
   expect tab.texts(css("h1")) == ["Three cheers for Owl!"]
   expect tab.texts(css(".earned + span strong")) == ["True result", "Copperplate"]
+
+  tab.click("Save a picture")
+  expect becomes_true(5s, () => tab.downloads().size == 1)
 
   tab.click("Next village")
   expect tab.texts(css("[aria-pressed=true] strong")) == ["Upper Bramble"]

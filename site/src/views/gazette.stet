@@ -1,4 +1,5 @@
 // The last screen: the village paper's report of the flight.
+import browser
 import icons { Icon }
 import ../game
 import ../rules/news { report }
@@ -26,8 +27,16 @@ pub view Gazette() {
       } else {
         <button on.click={game.show_menu(@village)}>"Villages"</button>
       }
+      <button on.click={await save_picture(@village)}>
+        <Icon name={icons.camera}/>"Save a picture"
+      </button>
     </div>
   </article>
+}
+
+fn save_picture(village: Village) {
+  picture = await document.element("canvas#sky").blob("image/png") else return
+  Files.download(File([picture], "smoke-over-{village.name}.png"))
 }
 
 view Award(rosette: Rosette, is_earned: Bool) {
