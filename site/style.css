@@ -61,6 +61,8 @@ main :is(small, kbd) { font-size: 0.85em }
   box-shadow: 0 0.4em 1.4em #0c0e2a55;
 }
 
+dialog.paper { display: grid; gap: 1em }
+
 .poster {
   grid-area: 1 / 1 / -1 / -1;
   display: grid;
@@ -71,6 +73,7 @@ main :is(small, kbd) { font-size: 0.85em }
   overflow-y: auto;
 }
 
+.poster > div { display: grid; gap: inherit; align-content: start }
 .poster .primary { min-height: 2.7em; font-weight: bold }
 
 .kicker {
@@ -90,7 +93,7 @@ main :is(small, kbd) { font-size: 0.85em }
 @media (pointer: coarse) { .with-mouse { display: none !important } }
 @media not (pointer: coarse) { .with-touch { display: none !important } }
 
-/* In a tall window, the panels go above the letter, and the controls go under the village. */
+/* In a tall window, the panels go above and below the sky, so that they never hide the letter. */
 @media (max-aspect-ratio: 1) {
   main {
     grid-template:
@@ -103,11 +106,16 @@ main :is(small, kbd) { font-size: 0.85em }
 
   .at-landed {
     grid-template:
-      "gazette gazette" minmax(0, 1fr)
+      "gazette gazette" auto
+      ". ." minmax(0, 1fr)
       "count crowd" auto / 1fr 1fr;
   }
 
-  .at-landed #sky { height: calc(100% - 11em) }
-  :is(.at-flying, .at-paused) #sky { height: calc(100% - 5.2em) }
+  main:not(.at-menu) #sky { grid-row: 2 / 3 }
   .poster { width: min(100%, 36em); justify-self: center; gap: 0.55em; padding: 1em }
+}
+
+/* On a phone that's on its side, the poster's two halves go side by side. */
+@media (max-height: 480px) and (min-width: 560px) {
+  .poster { grid-auto-flow: column; grid-auto-columns: 1fr; width: 48em }
 }

@@ -56,10 +56,11 @@ li {
 }
 
 @media (max-aspect-ratio: 1) {
-  .board { align-self: stretch; align-content: space-between }
+  .board { align-self: stretch; align-content: space-between; gap: 0.2em; padding: 0.5em }
+  li { padding-block: 0.15em 0.3em }
+  li > :global(:first-child) { font-size: 0.8em }
+  .crowd .initial { font-size: 1.1em }
 
   /* Under the finished letter, there's only room for the figures. */
   :global(.at-landed) :is(header, .note) { display: none }
-  :global(.at-landed) li { padding-block: 0.1em }
-  :global(.at-landed) li > :global(:first-child) { font-size: 0.8em }
 }

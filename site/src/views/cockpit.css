@@ -21,6 +21,14 @@
 .airspeed { font-variant-numeric: tabular-nums }
 .stalled { background: var(--primary) }
 
+/* A thumb needs a bigger lever, and holds it more easily from the corner. */
+@media (pointer: coarse) and (orientation: landscape) {
+  .cockpit { grid-template-columns: 2fr 1fr 1fr; align-self: end }
+  .cockpit > * { justify-content: center }
+  .lever { flex-direction: column; height: 5.5em; background: #141630cc }
+  .lever:first-child { grid-column: auto }
+}
+
 @media (max-aspect-ratio: 1) {
   .cockpit { grid-template-columns: 1fr 1fr 4em 3em 3em; height: 4em; align-self: end }
   .cockpit > * { display: grid; place-content: center; text-align: center; line-height: 1.2 }

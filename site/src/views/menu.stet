@@ -10,26 +10,30 @@ pub view Menu() {
   live village = game.flight.village
 
   <section class="poster paper">
-    <hgroup>
-      <p class="kicker">"Pilot wanted for election day"</p>
-      <h1>"Results in " <em>"Colored Smoke"</em></h1>
-    </hgroup>
-    <p>
-      "The village is choosing a mascot. Write the leader’s initial in the sky, and scrub out "
-      "what no longer belongs when the count changes. The crowd will cheer for whatever it can read."
-    </p>
-    <div class="villages" role="group" aria-label="Village">
-      for choice in Village.all {
-        <VillageButton village={choice} is_chosen={choice == @village}/>
-      }
+    <div>
+      <hgroup>
+        <p class="kicker">"Pilot wanted for election day"</p>
+        <h1>"Results in " <em>"Colored Smoke"</em></h1>
+      </hgroup>
+      <p>
+        "The village is choosing a mascot. Write the leader’s initial in the sky, and scrub out "
+        "what no longer belongs when the count changes. The crowd will cheer for whatever it can read."
+      </p>
+      <HowToFly/>
     </div>
-    <p class="terms">
-      "The last box arrives with "
-      <strong>"{@village.final_seconds} seconds"</strong>
-      " of flying left."
-    </p>
-    <button class="primary" autofocus on.click={game.take_off(@village)}>"Take off"</button>
-    <HowToFly/>
+    <div>
+      <div class="villages" role="group" aria-label="Village">
+        for choice in Village.all {
+          <VillageButton village={choice} is_chosen={choice == @village}/>
+        }
+      </div>
+      <p class="terms">
+        "The last box arrives with "
+        <strong>"{@village.final_seconds} seconds"</strong>
+        " of flying left."
+      </p>
+      <button class="primary" autofocus on.click={game.take_off(@village)}>"Take off"</button>
+    </div>
   </section>
 }
 
