@@ -1,4 +1,4 @@
-import test_tabs { css, wait }
+import test_tabs { BrowserTab, css, wait }
 import ./browsing { open_game, take_off }
 
 with test_tabs
@@ -19,4 +19,25 @@ test "on a phone that's on its side, Take off shows without scrolling" {
   tab.resize(844, 360)
   button = tab.bounding_box("Take off")
   expect button.y + button.height < 340.0
+}
+
+// Some pixels along the street, where the van drives and the placards bob.
+fn street_colors(tab: BrowserTab) -> List<Int> {
+  List.filled_by(24, step => Int(tab.color_at(css("#sky"), F64(step) * 25.0, 720.0).g))
+}
+
+test "with reduced motion, the menu holds still but a flight goes on" {
+  set_time_limit(2m)
+  tab = open_game()
+  at_first = street_colors(tab)
+  wait(3s)
+  tab.set_reduced_motion(true)
+  wait(500ms)
+  stilled = street_colors(tab)
+  wait(1s)
+  expect stilled != at_first and street_colors(tab) == stilled
+
+  tab.click("Take off")
+  wait(1500ms)
+  expect tab.texts(css("#clock")) == ["89 s"]
 }

@@ -19,11 +19,11 @@ pub fn Art.new() -> Art { Art { stamps: make_stamps(), faces: load_faces() } }
 
 pub data Frame {
   // This only drives what's for show, such as the clouds and the propeller.
-  seconds: F64,
-  seconds_since_tick: F64,
-  seconds_cheered: F64,
-  shows_hints: Bool,
-  target: Vector?,
+  seconds: F64 = 0.0,
+  seconds_since_tick: F64 = 0.0,
+  seconds_cheered: F64 = 0.0,
+  shows_hints: Bool = false,
+  target: Vector? = none,
 }
 
 pub fn paint(pen: Pen, art: Art, flight: Flight, frame: Frame) {

@@ -9,6 +9,9 @@ import ../scene/picture { Art, Frame, paint }
 // A longer gap between frames counts as this long, so that a hiccup can't cost a letter.
 const longest_frame_ms = 250.0
 
+// By this time, any balloons have finished rising.
+const still_frame = Frame { seconds_cheered: 10.0 }
+
 pub view Sky() {
   <canvas
     id="sky"
@@ -46,14 +49,27 @@ fn frame_at(seconds: F64) -> Frame {
   }
 }
 
+// For someone who has asked for less motion, nothing moves except during their own flight.
+fn is_still() -> Bool {
+  not game.is_in_flight and Window.matches_media("(prefers-reduced-motion: reduce)")
+}
+
 fn animate(canvas: HTMLCanvasElement) {
   pen = canvas.get_context("2d") else return
   art = Art()
   var last_frame = await Window.next_frame()
   loop {
-    paint(pen, art, game.flight, frame_at(last_frame / 1000.0))
+    paint(
+      pen,
+      art,
+      game.flight,
+      if is_still() { still_frame } else { frame_at(last_frame / 1000.0) },
+    )
     now = await Window.next_frame()
-    game.advance(min(now - last_frame, longest_frame_ms) / 1000.0)
+    if not is_still() {
+      game.advance(min(now - last_frame, longest_frame_ms) / 1000.0)
+    }
+
     last_frame = now
   }
 }
