@@ -1,4 +1,4 @@
-import test_tabs { BrowserTab, css, wait }
+import test_tabs { BrowserTab, css, open_blank_tab, wait }
 import ./browsing { open_game, take_off }
 
 with test_tabs
@@ -40,4 +40,14 @@ test "with reduced motion, the menu holds still but a flight goes on" {
   tab.click("Take off")
   wait(1500ms)
   expect tab.texts(css("#clock")) == ["89 s"]
+}
+
+test "on a touch screen that's on its side, the levers sit side by side" {
+  tab = open_blank_tab()
+  tab.add_touch_screen()
+  tab.resize(844, 360)
+  tab.visit("/")
+  tab.click("Take off")
+  (smoke, scrub) = (tab.bounding_box("Smoke"), tab.bounding_box("Scrub"))
+  expect smoke.y == scrub.y and smoke.height >= 44.0 and smoke.y + smoke.height < 360.0
 }

@@ -25,7 +25,7 @@
 @media (pointer: coarse) and (orientation: landscape) {
   .cockpit { grid-template-columns: 2fr 1fr 1fr; align-self: end }
   .cockpit > * { justify-content: center }
-  .lever { flex-direction: column; height: 5.5em; background: #141630cc }
+  .lever { grid-column: span 2; flex-direction: column; height: 5.5em; background: #141630cc }
   .lever:first-child { grid-column: auto }
 }
 
