@@ -108,3 +108,8 @@ test "sound that's turned off stays off after a reload" {
   tab.click("Take off")
   expect not is_on(tab, "Sound")
 }
+
+test "no order of clicks and reloads breaks the page" {
+  set_time_limit(5m)
+  open_game().run_random_steps(40)
+}

@@ -1,5 +1,5 @@
 import test_tabs { BrowserTab, css, wait }
-import ./browsing { numbers, on_screen, open_game, take_off }
+import ./browsing { is_smoky, numbers, on_screen, open_game, take_off }
 
 with test_tabs
 
@@ -70,4 +70,57 @@ test "the guide in the sky is the leader's initial" {
   }
 
   expect tab.texts(css(".ahead .name")) == [shown]
+}
+
+test "the bars and the placards show the figures on the boards" {
+  set_time_limit(2m)
+  tab = take_off()
+  tab.key_down("space")
+  wait(3s)
+
+  (votes, matches) = (numbers(tab, ".votes"), numbers(tab, ".percent"))
+  for at in 0..4 {
+    share = (F64(votes[at]) / F64(votes.sorted()[3]) * 100.0).round().to_int_clamped()
+    expect has_bar(tab, ".count", at, share) and has_bar(tab, ".crowd", at, matches[at])
+  }
+
+  best = [0, 1, 2, 3].sorted_by(at => -matches[at])[0]
+  expect tab.texts(css(".ahead .initial")) == [["C", "O", "G", "U"][best]]
+  expect Int(tab.color_at(css("#sky"), 725.0, 742.0).g) == [0x6f, 0xcf, 0xf0, 0xb0][best]
+}
+
+fn has_bar(tab: BrowserTab, board: Str, at: Int, percent: Int) -> Bool {
+  style = tab.attribute(css("{board} li:nth-child({at + 1}) .fill"), "style") else return false
+  style.contains("width: {percent}%")
+}
+
+// How many of some pixels along the plane's first line have the dark ink of a cross.
+fn inked_pixels(tab: BrowserTab) -> Int {
+  (across, down) = on_screen(-320.0, -153.0)
+  List
+    .filled_by(10, step => tab.color_at(css("#sky"), across + F64(step) * 3.0, down))
+    .count(color => color.r == 0x23 and color.b == 0x44)
+}
+
+test "smoke that's off the letter is crossed out" {
+  set_time_limit(2m)
+  tab = take_off()
+  tab.key_down("space")
+  wait(1500ms)
+  expect inked_pixels(tab) > 0
+}
+
+test "flying back through smoke leaves it, unless Scrub is held" {
+  set_time_limit(2m)
+  tab = take_off()
+  tab.key_down("up")
+  tab.key_down("space")
+  wait(1s)
+  tab.key_up("space")
+  wait(2s)
+  expect is_smoky(tab, -312.0, -162.0) and tab.has_text(css("#reading"), "The crowd reads")
+
+  tab.key_down("x")
+  wait(3500ms)
+  expect not is_smoky(tab, -312.0, -162.0) and tab.is_visible("The crowd sees an empty sky.")
 }

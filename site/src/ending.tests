@@ -55,7 +55,7 @@ fn write_an_o(tab: BrowserTab) {
 }
 
 test "an O written by mouse after the last box wins two rosettes, which outlast a reload" {
-  set_time_limit(5m)
+  set_time_limit(10m)
   tab = take_off()
   wait(61s)
   expect tab.texts(css(".ahead .name")) == ["Owl"]
@@ -71,4 +71,12 @@ test "an O written by mouse after the last box wins two rosettes, which outlast 
   expect tab.texts(css("[aria-pressed=true] strong")) == ["Upper Bramble"]
   tab.reload()
   expect tab.count(css(".village:first-child .earned")) == 2 and tab.count(css(".earned")) == 2
+
+  // A worse flight doesn't take them away.
+  tab.set_frame_rate(4)
+  tab.click("Take off")
+  wait(91s)
+  expect tab.count(css(".earned")) == 0
+  tab.click("Villages")
+  expect tab.count(css(".earned")) == 2
 }

@@ -43,6 +43,9 @@ pub fn Flight.is_over(self) -> Bool { @count.is_over() }
 pub fn Flight.tick(edit self, controls: Controls) {
   claim @count.ticks_left() == max(0, old @count.ticks_left() - 1)
 
+  // A pilot never loses smoke except by scrubbing it.
+  claim controls.trail == :wash or @smoke.puffs.size >= old @smoke.puffs.size
+
   // Once time is up, no more flying can change the smoke or the cheer.
   claim if old @is_over() {
     identical(@smoke.puffs, old @smoke.puffs) and @reading == old @reading
