@@ -42,6 +42,20 @@ test "after a roll, pulling dives and gains speed" {
   expect knots_after_pulling(tab) > 85
 }
 
+test "a second roll puts the plane upright again" {
+  tab = take_off()
+  tab.press("left")
+  wait(500ms)
+  tab.press("right")
+  expect knots_after_pulling(tab) < 65
+}
+
+test "a key takes the stick from a mouse that's resting in the sky" {
+  tab = take_off()
+  point_to(tab, 350.0, -160.0)
+  expect knots_after_pulling(tab) < 65
+}
+
 test "the plane follows the mouse, and writes while its button is down" {
   tab = take_off()
   point_to(tab, 300.0, 120.0)
