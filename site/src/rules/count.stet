@@ -3,7 +3,7 @@ import ./ballot { BallotBox, Candidate, candidate_count, highest }
 import ./ticks { ticks_per_second, whole_seconds }
 
 pub const box_count = 5
-pub const seconds_between_boxes = 15
+const seconds_between_boxes = 15
 
 const ticks_between_boxes = seconds_between_boxes * ticks_per_second
 const last_box_tick = (box_count - 1) * ticks_between_boxes

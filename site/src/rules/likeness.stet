@@ -5,7 +5,7 @@ pub type Percent = Int where 0 <= it <= 100
 
 // Smoke this near a stroke is on it, and its credit runs out at the second distance.
 const on_stroke = 18.0
-pub const off_stroke = 62.0
+const off_stroke = 62.0
 
 const patch_size = 14.0
 

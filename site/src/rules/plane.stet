@@ -4,8 +4,8 @@ import math { pi }
 import ./ticks { tick_seconds }
 import ./vector { Vector, turn_between }
 
-pub const cruise_speed = 150.0
-pub const stall_speed = 50.0
+const cruise_speed = 150.0
+const stall_speed = 50.0
 const recovery_speed = 85.0
 
 const gravity = 58.0

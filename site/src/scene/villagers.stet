@@ -20,16 +20,14 @@ const van_speed = 2.6
 pub fn draw_crowd(pen: Pen, flight: Flight, side: F64, seconds: F64) {
   pick = flight.crowds_pick()
   is_cheering = flight.is_over() and pick is not none
+  (tempo, hop) = if is_cheering { (6.0, 10.0) } else { (1.2, 1.5) }
   places = count_to_side(side, elbow_room)
   for row in 0..2 {
     for place in -places..=places {
       number = place * 2 + row
       x = (F64(place) + F64(row) * 0.5 + scatter(number, 1) * 0.4) * elbow_room
-      beat = (seconds * (if is_cheering { 6.0 } else { 1.2 }) + F64(number * number)).sin().abs()
-      y = 572.0
-        + F64(row) * 24.0
-        + 6.0 * scatter(number, 2)
-        - beat * (if is_cheering { 10.0 } else { 1.5 })
+      beat = (seconds * tempo + F64(number * number)).sin().abs()
+      y = 572.0 + F64(row) * 24.0 + 6.0 * scatter(number, 2) - beat * hop
       placed(pen, x, y, () => {
         if row == 0 and place.floor_mod(6) == 3 { draw_placard(pen, pick) }
         draw_villager(pen, number, is_cheering)

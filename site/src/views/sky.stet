@@ -40,6 +40,7 @@ fn trail_from_buttons(event: PointerEvent) -> Trail {
 }
 
 fn frame_at(seconds: F64) -> Frame {
+  if is_still() { return still_frame }
   Frame {
     seconds,
     seconds_since_tick: game.spare_seconds,
@@ -59,17 +60,10 @@ fn animate(canvas: HTMLCanvasElement) {
   art = Art()
   var last_frame = await Window.next_frame()
   loop {
-    paint(
-      pen,
-      art,
-      game.flight,
-      if is_still() { still_frame } else { frame_at(last_frame / 1000.0) },
-    )
+    paint(pen, art, game.flight, frame_at(last_frame / 1000.0))
     now = await Window.next_frame()
-    if not is_still() {
-      game.advance(min(now - last_frame, longest_frame_ms) / 1000.0)
-    }
-
+    seconds = min(now - last_frame, longest_frame_ms) / 1000.0
+    if not is_still() { game.advance(seconds) }
     last_frame = now
   }
 }
