@@ -66,3 +66,32 @@ test "filling the sky with smoke is no way to write a letter" (village: Village)
   fog = sketch(List.filled(15, "############"[..]))
   expect read_sky(fog, village).matches.all(percent => percent < 60)
 }
+
+const take_off_puff = Vector(-340.0, -160.0)
+
+fn shrunk(dots: [Vector], size: F64) -> List<Vector> { dots.map(dot => dot * size) }
+
+test "one stray puff doesn't change what a plain letter says" {
+  (village, written, dots) = each(
+    (Village.bramble, 0, shrunk(dots_of(:fox), 0.7)),
+    (Village.bluster, 3, dots_of(:koala).map(dot => dot + Vector(60.0, 0.0))),
+    (Village.puddle, 0, shrunk(dots_of(:cow), 0.8)),
+  )
+
+  reading = read_sky(dots + [take_off_puff], village)
+  expect reading.matches[written] >= 90
+  expect reading.pick == written
+}
+
+test "beside a stray puff, an R is an R until its leg is scrubbed" {
+  places = shrunk(dots_of(:rabbit), 0.7) + [take_off_puff]
+  var smoke = Smoke { puffs: places.map(place => Puff { position: place, color: 0 }) }
+  expect initial_read(smoke.places(), :bramble) == "R"
+  for step in 0..=10 {
+    smoke.wash(Vector(-5.0, 48.0).toward(Vector(91.0, 154.0), F64(step) / 10.0), Vector {})
+  }
+
+  expect initial_read(smoke.places(), :bramble) == "P"
+}
+
+expect read_sky([Vector(1.0, 2.0)], :puddle).pick is not none
