@@ -1,3 +1,5 @@
+import random { Rng }
+import ./letters { strokes_of }
 import ./smoke { Puff, Smoke }
 
 fn letter(village: Village, candidate: Candidate) -> List<Vector> {
@@ -95,3 +97,73 @@ test "beside a stray puff, an R is an R until its leg is scrubbed" {
 }
 
 expect read_sky([Vector(1.0, 2.0)], :puddle).pick is not none
+
+fn up_to(edit rng: Rng, across: F64, down: F64) -> Vector {
+  Vector((rng.float() * 2.0 - 1.0) * across, (rng.float() * 2.0 - 1.0) * down)
+}
+
+// A letter as a player might fly it: wobbly, off the middle, and 65% to 105% of the guide's size.
+fn rough_letter(village: Village, written: Candidate, passes: Int, edit rng: Rng) -> List<Vector> {
+  (size, middle) = (0.65 + 0.4 * rng.float(), up_to(edit rng, 60.0, 60.0))
+  var smoke = Smoke {}
+  for stroke in strokes_of(mascots_of(village)[written]) {
+    for _ in 0..passes {
+      phase = rng.float() * 6.3
+      for at, dot in stroke {
+        smoke.write_to(middle + dot * size + Vector.polar(phase + F64(at) * 0.3, 9.0), 0)
+      }
+
+      smoke.end_stroke()
+    }
+  }
+
+  smoke.places()
+}
+
+// A straight row of puffs, anywhere in the sky that's well clear of a letter.
+fn stray_row(puffs: Int, clear_of: [Vector], edit rng: Rng) -> List<Vector> {
+  loop {
+    (start, step) = (up_to(edit rng, 390.0, 310.0), Vector.polar(rng.float() * 6.3, 7.0))
+    row = List.filled_by(puffs, at => start + step * F64(at))
+    if row.all(place => place.distance_to_nearest(clear_of) > 70.0) { return row }
+  }
+}
+
+test "up to three dabs, in all a twentieth of the smoke, cost a letter one to ten points" (
+  village: Village,
+  written: Candidate,
+  seed: Int,
+) {
+  var rng = random.new(seed)
+  clean = rough_letter(village, written, 1 + rng.below(4), edit rng)
+  dabs = 1 + rng.below(3)
+  most_puffs = min(14, clean.size / 19 / dabs)
+  var smoke = clean
+  for _ in 0..dabs {
+    puffs = if rng.chance(0.5) { most_puffs } else { 1 + rng.below(most_puffs) }
+    dab = stray_row(puffs, clean, edit rng)
+    smoke = if rng.chance(0.5) { dab + smoke } else { smoke + dab }
+  }
+
+  (before, after) = (read_sky(clean, village), read_sky(smoke, village))
+  expect before.pick == written and after.pick == written
+  expect 1 <= before.matches[written] - after.matches[written] <= 10
+}
+
+test "a whole stray stroke is worth scrubbing, however often the letter was gone over" (
+  village: Village,
+  written: Candidate,
+  seed: Int,
+) {
+  var rng = random.new(seed)
+  clean = rough_letter(village, written, 1 + rng.below(8), edit rng)
+  smoke = clean + stray_row(26, clean, edit rng)
+  expect read_sky(clean, village).matches[written] - read_sky(smoke, village).matches[written] > 5
+}
+
+test "dabs where a rival's stroke would go don't make it that letter" {
+  in_the_gap = [Vector(178.0, -80.0), Vector(190.0, 0.0), Vector(178.0, 80.0)]
+  expect initial_read(dots_of(:cow) + in_the_gap, :puddle) == "C"
+  on_the_bowl = [Vector(152.0, -150.0), Vector(155.0, -80.0), Vector(120.0, -28.0)]
+  expect initial_read(dots_of(:fox) + on_the_bowl, :bramble) == "F"
+}
