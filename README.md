@@ -30,19 +30,23 @@ A flight can earn three rosettes, and the browser remembers your best in each vi
 
 A letter's match is the share of it that has smoke on it, times the share of the smoke that's on it, as a whole percent. The crowd tries each letter where the guide is, and also fitted to wherever the smoke is, and takes the better of the two. It ignores color, and never sees the tally. It guesses even from one puff, and a tie goes to the earlier name on the ballot paper.
 
+**The crowd looks past dabs, up to a twentieth of the smoke.** A dab is a run of at most 14 puffs. Alone or in a clump with other dabs, it has to be more than 62 from the rest of the smoke, where a letter is 440 tall and puffs are laid 7 apart. The letters are matched without the dabs, and then each loses one point. If there are too many dabs, the outermost are left out first. The rest count in full, as does any longer or nearer stroke, and can still mislead the crowd. A scrap of the letter itself is a dab too, if it has been cut off that far.
+
 ## What's proved
 
-These hold for every election and every way of flying. The claims are in site/src/rules, in count.stet, crowd.stet, flight.stet and smoke.stet.
+These hold for every election and every way of flying. The claims are in site/src/rules, in count.stet, crowd.stet, dabs.stet, flight.stet and smoke.stet.
 
 - **The crowd cheers for the letter that best matches the remaining smoke,** whoever won. It cheers for nobody only if no smoke is left. That the match agrees with a person's eye is only tested.
 - **The running tally always equals the boxes opened so far.** Nobody has more votes than the leader, and no flight ends with a box still shut.
 - **The last box arrives with exactly the village's stated time left,** on the game's own clock. That this clock keeps real time is only tested, and it runs slow below four frames a second.
+- The crowd never looks past more than a twentieth of the smoke. That what it looks past is dabs is only tested.
 - Once time is up, nothing changes the smoke or the cheer.
 - The number of puffs never falls unless you're scrubbing. The wash removes just the puffs in its reach. How far it reaches is only tested.
 
 ## What's only tested
 
 - The crowd reads perfect, small, wind-bent and hand-sketched letters rightly, and gives a sky full of smoke a poor match.
+- Up to three dabs don't change what a plain letter says, and cost it little. A whole stray stroke costs more.
 - Climbs lose speed, stalls recover, and the plane stays in the sky. Wind bends old lines and spares new ones.
 - The lead is never tied, and changes at least twice. Each village can be won, by the autopilot that flies behind the menu.
 - The announcements, the paper's report and the rosettes.

@@ -142,7 +142,10 @@ test "up to three dabs, in all a twentieth of the smoke, cost a letter one to te
   for _ in 0..dabs {
     puffs = if rng.chance(0.5) { most_puffs } else { 1 + rng.below(most_puffs) }
     dab = stray_row(puffs, clean, edit rng)
-    smoke = if rng.chance(0.5) { dab + smoke } else { smoke + dab }
+    (earlier, later) = if rng.chance(0.5) { (dab, smoke) } else { (smoke, dab) }
+
+    // A row that carries on from the end of another makes a stroke, and not two dabs.
+    if earlier[earlier.size - 1].distance_to(later[0]) > 25.0 { smoke = earlier + later }
   }
 
   (before, after) = (read_sky(clean, village), read_sky(smoke, village))

@@ -20,7 +20,7 @@ pub fn runs_to_write(smoke: [Vector], strokes: [List<Vector>]) -> List<List<Vect
   })
 }
 
-fn runs_of(places: [Vector]) -> List<List<Vector>> {
+pub fn runs_of(places: [Vector]) -> List<List<Vector>> {
   var runs = List<List<Vector>>()
   for at, place in places {
     if at == 0 or places[at - 1].distance_to(place) > widest_gap { runs.push([]) }

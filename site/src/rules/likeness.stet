@@ -1,4 +1,5 @@
 // How much some smoke looks like a letter.
+import ./dabs { without_dabs }
 import ./vector { Vector }
 
 pub type Percent = Int where 0 <= it <= 100
@@ -12,10 +13,17 @@ const patch_size = 14.0
 // A letter smaller than this share of the guide is too small to make out from the ground.
 const smallest_letter = 0.45
 
-// The crowd looks where the letter ought to be, and also wherever the smoke really is, so a letter
-// that has drifted, or was written small, can still be read.
+// Dabs take a point from every letter alike, so they favor none.
 pub fn likeness(smoke: [Vector], letter: [Vector]) -> Percent {
   if smoke.is_empty() { return 0 }
+  writing = without_dabs(smoke)
+  percent = likeness_of_shape(writing, letter)
+  if writing.size < smoke.size and percent > 0 { percent - 1 } else { percent }
+}
+
+// The crowd looks where the letter ought to be, and also wherever the smoke really is, so a letter
+// that has drifted, or was written small, can still be read.
+fn likeness_of_shape(smoke: [Vector], letter: [Vector]) -> Percent {
   patches = patches_of(smoke)
   best = max(overlap(patches, letter), overlap(fitted(patches, letter), letter))
   (best * 100.0).round().to_int_clamped(0, 100)
