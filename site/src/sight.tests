@@ -1,6 +1,8 @@
 // The pilot can see all the smoke that the crowd reads, and where the plane is.
-import test_tabs { BrowserTab, css, wait }
+import test_tabs { BoundingBox, BrowserTab, css, open_blank_tab, wait }
 import ./browsing { numbers, take_off }
+import ./rules/writing_area { area_reach }
+import ./scene/camera { Camera }
 
 with test_tabs
 
@@ -50,4 +52,45 @@ test "a marker shows the plane while it's off the side of a phone" {
   tab.resize(390, 800)
   wait(5500ms)
   expect has_red_near(tab, 364.0, 200.0, 24)
+}
+
+const screens = [
+  (390, 800), (800, 390), (1024, 768), (1280, 800), (320, 568), (360, 600), (390, 664),
+  (568, 320), (667, 280), (768, 1024), (700, 700), (800, 790), (1920, 1080),
+]
+
+fn expect_area_in_view(tab: BrowserTab, width: Int, height: Int) {
+  tab.resize(width, height)
+  wait(250ms)
+  sky = tab.bounding_box(css("#sky"))
+  camera = Camera { width: sky.width, height: sky.height }
+  corner = (area_reach * -1.0 - camera.place_at(0.0, 0.0)) * camera.scale()
+  size = area_reach * (2.0 * camera.scale())
+  area = BoundingBox { x: sky.x + corner.x, y: sky.y + corner.y, width: size.x, height: size.y }
+
+  screen = BoundingBox { x: 0.0, y: 0.0, width: F64(width), height: F64(height) }
+  expect is_within(area, sky) and is_within(sky, screen)
+  panels = tab.bounding_boxes(css(".board, .news, .cockpit > *"))
+  expect panels.size == 8
+  expect panels.filter(panel => panel.overlaps(area) or not is_within(panel, screen)) == []
+}
+
+fn is_within(inner: BoundingBox, outer: BoundingBox) -> Bool {
+  is_between_sides = outer.x <= inner.x and inner.x + inner.width <= outer.x + outer.width
+  is_between_sides and outer.y <= inner.y and inner.y + inner.height <= outer.y + outer.height
+}
+
+test "on every screen, all of the writing area is in view at the first box and the last" {
+  set_time_limit(10m)
+  tab = open_blank_tab()
+  if each(false, true) { tab.add_touch_screen() }
+  tab.visit("/")
+  tab.set_frame_rate(4)
+  tab.click("Take off")
+  for (width, height) in screens { expect_area_in_view(tab, width, height) }
+
+  tab.resize(320, 568)  // A small sky is quicker to paint.
+  wait(57s)
+  expect tab.has_text(css(".news"), "Last box")
+  for (width, height) in screens { expect_area_in_view(tab, width, height) }
 }

@@ -8,6 +8,7 @@ import ./smoke { Smoke }
 import ./ticks { tick_seconds }
 import ./vector { Vector }
 import ./villages { Mascot, Village, mascots_of }
+import ./writing_area { is_in_writing_area }
 
 const ticks_between_readings = 30
 
@@ -29,6 +30,8 @@ pub type Flight {
   claim @count.final_seconds == @village.final_seconds
   // The cheer goes to the letter that best matches the smoke that's left, whoever has won.
   claim if @count.is_over() { is_fair(@reading, @smoke.places(), @village) }
+  // All the smoke that there is to read is in the writing area.
+  claim every puff in @smoke.puffs { is_in_writing_area(puff.position) }
 
 pub fn Flight.new(village: Village, seed: Int) -> Flight {
   Flight { village, count: Count(fill_boxes(seed), village.final_seconds) }

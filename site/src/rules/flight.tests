@@ -30,3 +30,24 @@ test "a pilot who writes nothing until time is up gets no cheer" {
   fly(edit flight, 2, :smoke)
   expect flight.crowds_pick() is none and flight.bulletins == [false, false, false, false]
 }
+
+test "a gale takes the smoke that leaves the writing area, and no other" {
+  var flight = Flight(:bluster, 1), boundless = Smoke {}, have_left = Set<Int>()
+  for tick in 0..80 * 60 {
+    flight.tick(Controls { trail: if tick < 6 * 60 { :smoke } else { :clear } })
+    if tick < 6 * 60 {
+      boundless.write_to(flight.plane.tail(), flight.count.leader())
+    }
+
+    boundless.drift(flight.village.wind, F64(tick) * tick_seconds)
+    for puff in boundless.puffs {
+      if not is_in_writing_area(puff.position) { have_left.add(puff.number) }
+    }
+  }
+
+  stayed = boundless.puffs.filter(puff => not have_left.has(puff.number))
+  expect flight.is_over() and stayed.size > 90 and have_left.size > 20
+  expect flight.smoke.puffs.size == stayed.size
+  expect flight.smoke.puffs == stayed
+  expect flight.reading == read_sky(stayed.map(puff => puff.position), :bluster)
+}

@@ -1,0 +1,10 @@
+// The part of the sky that holds smoke. It's the same on every screen, has room for any letter to
+// drift for a whole flight, and is inside the airspace, so that the wash can reach all of it.
+import ./vector { Vector }
+
+// How far the area goes each way from the middle of the guide.
+pub const area_reach = Vector(360.0, 300.0)
+
+pub fn is_in_writing_area(place: Vector) -> Bool {
+  place.x.abs() <= area_reach.x and place.y.abs() <= area_reach.y
+}
