@@ -18,6 +18,8 @@ It's written in Stet, whose pages are experimental. It has only been tried in Ch
 
 Write over the dots, and scrub the crosses. A climb costs speed and a long one stalls, so dive first. Escape pauses, and so does leaving the tab. At the edge of the airspace, the plane turns back by itself.
 
+Smoke stays only in the **writing area**, which is the same on every screen. Where a letter is 440 tall, it goes 360 to each side of the guide's middle, and 300 above and below. Smoke that's laid outside it, or blown out of it, thins away as scrubbed smoke does, and isn't read.
+
 | Village | Initials | Wind | Time left at the last box |
 |-|-|-|-|
 | Little Puddle | C, O, G, U | Light airs | 30 s |
@@ -41,7 +43,8 @@ These hold for every election and every way of flying. The claims are in site/sr
 - **The last box arrives with exactly the village's stated time left,** on the game's own clock. That this clock keeps real time is only tested, and it runs slow below four frames a second.
 - The crowd never looks past more than a twentieth of the smoke. That what it looks past is dabs is only tested.
 - Once time is up, nothing changes the smoke or the cheer.
-- The number of puffs never falls unless you're scrubbing. The wash removes just the puffs in its reach. How far it reaches is only tested.
+- **All the smoke is in the writing area, and a puff that's there stays until you scrub it or the wind blows it out.**
+- The wash removes just the puffs in its reach. How far it reaches is only tested.
 
 ## What's only tested
 

@@ -1,6 +1,6 @@
 // The count: a clock that opens the ballot boxes one by one, and the running tally.
 import ./ballot { BallotBox, Candidate, candidate_count, highest }
-import ./ticks { ticks_per_second, whole_seconds }
+import ./ticks { tick_seconds, ticks_per_second, whole_seconds }
 
 pub const box_count = 5
 const seconds_between_boxes = 15
@@ -79,6 +79,7 @@ pub fn Count.ticks_left(self) -> Int {
 
 pub fn Count.is_over(self) -> Bool { @ticks_left() == 0 }
 
+pub fn Count.seconds_flown(self) -> F64 { F64(@ticks_flown) * tick_seconds }
 pub fn Count.seconds_left(self) -> Int { whole_seconds(@ticks_left()) }
 
 pub fn Count.ticks_to_next_box(self) -> Int? {

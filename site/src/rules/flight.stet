@@ -5,7 +5,6 @@ import ./crowd { Reading, is_fair, read_sky }
 import ./election { fill_boxes }
 import ./plane { Plane, Stick }
 import ./smoke { Smoke }
-import ./ticks { tick_seconds }
 import ./vector { Vector }
 import ./villages { Mascot, Village, mascots_of }
 import ./writing_area { is_in_writing_area }
@@ -46,8 +45,13 @@ pub fn Flight.is_over(self) -> Bool { @count.is_over() }
 pub fn Flight.tick(edit self, controls: Controls) {
   claim @count.ticks_left() == max(0, old @count.ticks_left() - 1)
 
-  // A pilot never loses smoke except by scrubbing it.
-  claim controls.trail == :wash or @smoke.puffs.size >= old @smoke.puffs.size
+  // A pilot never loses a puff, unless it's scrubbed or blown out of the writing area.
+  claim old @is_over() or every puff in old @smoke.puffs {
+    is_scrubbed = controls.trail == :wash and puff.is_in_wash(@plane.position)
+    blown = puff.drifted(@village.wind, old @count.seconds_flown())
+    is_kept = any kept in @smoke.puffs { identical(kept, blown) }
+    is_kept or is_scrubbed or not is_in_writing_area(blown.position)
+  }
 
   // Once time is up, no more flying can change the smoke or the cheer.
   claim if old @is_over() {
@@ -64,7 +68,8 @@ pub fn Flight.tick(edit self, controls: Controls) {
   @plane.tick(controls.stick)
   @trail = controls.trail
   leave_trail(edit @smoke, @plane, @trail, @count.leader())
-  @smoke.drift(@village.wind, F64(@count.ticks_flown) * tick_seconds)
+  @smoke.drift(@village.wind, @count.seconds_flown())
+  @smoke.thin_outside_area()
 
   (leader_before, opened_before) = (@count.leader(), @count.opened)
   @count.tick()
@@ -77,6 +82,11 @@ pub fn Flight.tick(edit self, controls: Controls) {
 }
 
 fn leave_trail(edit smoke: Smoke, plane: Plane, trail: Trail, color: Candidate) {
+  claim every puff in old smoke.puffs {
+    is_scrubbed = trail == :wash and puff.is_in_wash(plane.position)
+    is_scrubbed or any kept in smoke.puffs { identical(kept, puff) }
+  }
+
   if trail == :smoke { smoke.write_to(plane.tail(), color) } else { smoke.end_stroke() }
   if trail == :wash { smoke.wash(plane.position, plane.velocity() * -0.6) }
 }

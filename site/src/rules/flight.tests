@@ -1,3 +1,5 @@
+import ./ticks { tick_seconds }
+
 fn fly(edit flight: Flight, seconds: Int, trail: Trail) {
   for _ in 0..seconds * 60 { flight.tick(Controls { stick: Stick { pull: 1.0 }, trail }) }
 }

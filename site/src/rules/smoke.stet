@@ -1,7 +1,8 @@
-// The smoke in the sky: how it's laid, bent by the wind, and scrubbed away.
+// The smoke in the sky: how it's laid, bent by the wind, and scrubbed or thinned away.
 import ./ballot { Candidate }
 import ./ticks { tick_seconds }
 import ./vector { Vector }
+import ./writing_area { is_in_writing_area }
 
 const puff_spacing = 7.0
 pub const wash_radius = 46.0
@@ -13,7 +14,7 @@ const settling_seconds = 12.0
 // A puff has the color of whoever led when it was laid. Its number gives it a look of its own.
 pub data Puff { position: Vector, color: Candidate, number: Int = 0, age: F64 = 0.0 }
 
-// A scrubbed puff, as it's flung away. It's only for show, and the crowd doesn't read it.
+// A puff that has gone, as it thins away. It's only for show, and the crowd doesn't read it.
 pub data Wisp { position: Vector, velocity: Vector, color: Candidate, age: F64 = 0.0 }
 
 pub data Smoke {
@@ -45,24 +46,44 @@ pub fn Smoke.wash(edit self, propeller: Vector, blast: Vector) {
   claim identical(@puffs, (old @puffs).filter(puff => not puff.is_in_wash(propeller)))
 
   for puff in @puffs {
-    if not puff.is_in_wash(propeller) { continue }
-    scatter = Vector.polar(F64(puff.number) * 2.4, 130.0)
-    @wisps.push(Wisp { position: puff.position, velocity: blast + scatter, color: puff.color })
+    if puff.is_in_wash(propeller) { @wisps.push(puff.as_wisp(blast)) }
   }
 
   @puffs.retain(puff => not puff.is_in_wash(propeller))
 }
 
-fn Puff.is_in_wash(self, propeller: Vector) -> Bool {
+pub fn Smoke.thin_outside_area(edit self) {
+  // All the smoke outside the writing area goes, and the rest is left just as it was.
+  claim identical(@puffs, (old @puffs).filter(puff => is_in_writing_area(puff.position)))
+
+  for puff in @puffs {
+    if not is_in_writing_area(puff.position) { @wisps.push(puff.as_wisp(Vector {})) }
+  }
+
+  @puffs.retain(puff => is_in_writing_area(puff.position))
+}
+
+fn Puff.as_wisp(self, blast: Vector) -> Wisp {
+  scatter = Vector.polar(F64(@number) * 2.4, 130.0)
+  Wisp { position: @position, velocity: blast + scatter, color: @color }
+}
+
+pub fn Puff.is_in_wash(self, propeller: Vector) -> Bool {
   @position.distance_to(propeller) <= wash_radius
 }
 
 pub fn Smoke.drift(edit self, wind: F64, seconds_flown: F64) {
-  for edit puff in @puffs {
-    puff.age += tick_seconds
-    looseness = min(1.0, puff.age / settling_seconds)
-    puff.position += current_at(puff.position, seconds_flown) * (wind * looseness * tick_seconds)
-  }
+  claim identical(@puffs, (old @puffs).map(puff => puff.drifted(wind, seconds_flown)))
+
+  for edit puff in @puffs { puff = puff.drifted(wind, seconds_flown) }
+}
+
+// The puff after one more tick in the wind.
+pub fn Puff.drifted(self, wind: F64, seconds_flown: F64) -> Puff {
+  age = @age + tick_seconds
+  looseness = min(1.0, age / settling_seconds)
+  step = current_at(@position, seconds_flown) * (wind * looseness * tick_seconds)
+  Puff { ..self, position: @position + step, age }
 }
 
 // The wind differs with height, so it bends a line as well as moving it.

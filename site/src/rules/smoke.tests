@@ -35,3 +35,11 @@ test "the wash cuts a gap as wide as its reach, and the wisps soon fade" {
   for _ in 0..40 { smoke.fade_wisps() }
   expect smoke.wisps.is_empty() and smoke.puffs.size == 4
 }
+
+test "a line thins away from where it leaves the writing area" {
+  var smoke = Smoke {}
+  write(edit smoke, Vector(340.0, 0.0), Vector(380.0, 0.0))
+  smoke.thin_outside_area()
+  expect smoke.places().map(place => place.x.round()) == [347.0, 354.0]
+  expect smoke.wisps.map(wisp => wisp.position.x.round()) == [361.0, 368.0, 375.0]
+}
