@@ -18,7 +18,7 @@ It's written in Stet, whose pages are experimental. It has only been tried in Ch
 
 Write over the dots, and scrub the crosses. A climb costs speed and a long one stalls, so dive first. Escape pauses, and so does leaving the tab. At the edge of the airspace, the plane turns back by itself.
 
-Smoke stays only in the **writing area**, which is the same on every screen. Where a letter is 440 tall, it goes 360 to each side of the guide's middle, and 300 above and below. Smoke that's laid outside it, or blown out of it, thins away as scrubbed smoke does, and isn't read.
+Smoke stays only in the **writing area**, which is the same on every screen. Where a letter is 440 tall, it goes 360 to each side of the guide's middle, and 300 above and below. Smoke that's laid outside it, or blown out of it, thins away as scrubbed smoke does, and isn't read. During a flight the area has a faint outline, and is all in view, clear of the boards, levers and announcement. To make room, a wide window shrinks the scene if it has to, and a short upright phone slides it down and keeps the guide's size.
 
 | Village | Initials | Wind | Time left at the last box |
 |-|-|-|-|
@@ -51,6 +51,7 @@ These hold for every election and every way of flying. The claims are in site/sr
 - The crowd reads perfect, small, wind-bent and hand-sketched letters rightly, and gives a sky full of smoke a poor match.
 - Up to three dabs don't change what a plain letter says, and cost it little. A whole stray stroke costs more.
 - Climbs lose speed, stalls recover, and the plane stays in the sky. Wind bends old lines and spares new ones.
+- The writing area has room for each letter to drift until time is up, and the wash reaches all over it. It's in view on thirteen sizes of screen, at the first box and the last.
 - The lead is never tied, and changes at least twice. Each village can be won, by the autopilot that flies behind the menu.
 - The announcements, the paper's report and the rosettes.
 - The page: its keys, left mouse button and touch, pausing, and what the boards and the canvas show. During a flight, the crowd's reading is refreshed twice a second.

@@ -16,8 +16,9 @@ main {
   inset: 0;
   display: grid;
   grid-template:
-    "count news crowd" auto
-    "count . cockpit" minmax(0, 1fr) / 16em 1fr 16em;
+    "count clearing crowd" auto
+    "count clearing cockpit" auto
+    "news clearing cockpit" minmax(0, 1fr) / 16em 1fr 16em;
   align-items: start;
   gap: 0.6em;
   padding: 1.1em;
@@ -47,6 +48,8 @@ main :is(small, kbd) { font-size: 0.85em }
   height: 100%;
   touch-action: none;
 }
+
+#clearing { grid-area: clearing; align-self: stretch; min-height: 3em }
 
 /* In flight, the pointer steers even while it's over a panel. */
 .at-flying { -webkit-user-select: none; user-select: none }
@@ -98,7 +101,8 @@ dialog.paper { display: grid; gap: 1em }
   main {
     grid-template:
       "count crowd" auto
-      "news news" minmax(0, 1fr)
+      "news news" auto
+      "clearing clearing" minmax(0, 1fr)
       "cockpit cockpit" auto / 1fr 1fr;
     padding: 0.6em;
     font-size: clamp(11px, 1.5vh, 17px);
@@ -111,8 +115,13 @@ dialog.paper { display: grid; gap: 1em }
       "count crowd" auto / 1fr 1fr;
   }
 
-  main:not(.at-menu) #sky { grid-row: 2 / 3 }
+  main:not(.at-menu) #sky { grid-row: 2 / -2 }
   .poster { width: min(100%, 36em); justify-self: center; gap: 0.55em; padding: 1em }
+}
+
+/* In a small, wide window, the panels shrink to fit, and leave a third of it for the writing area. */
+@media (orientation: landscape) and ((max-width: 580px) or (max-height: 300px)) {
+  .at-flying, .at-paused { font-size: min(1.9vw, 3.6vh) }
 }
 
 /* On a phone that's on its side, the poster's two halves go side by side. */

@@ -1,6 +1,8 @@
 // The pilot can see all the smoke that the crowd reads, and where the plane is.
+import page { Rect }
 import test_tabs { BoundingBox, BrowserTab, css, open_blank_tab, wait }
 import ./browsing { numbers, take_off }
+import ./rules/vector { Vector }
 import ./rules/writing_area { area_reach }
 import ./scene/camera { Camera }
 
@@ -59,15 +61,31 @@ const screens = [
   (568, 320), (667, 280), (768, 1024), (700, 700), (800, 790), (1920, 1080),
 ]
 
+// Where the writing area is in the window. The outline on the canvas has to agree.
+fn area_on_screen(tab: BrowserTab) -> BoundingBox {
+  (sky, room) = (tab.bounding_box(css("#sky")), tab.bounding_box(css("#clearing")))
+  clearing = Rect { x: room.x - sky.x, y: room.y - sky.y, width: room.width, height: room.height }
+  area = Camera { width: sky.width, height: sky.height, clearing }.box_around(Vector {}, area_reach)
+
+  // These places are away from the sun, against which the outline doesn't show.
+  (x, y) = (area.x + area.width * 0.4, area.y + area.height * 0.08)
+  for side in [area.x, area.x + area.width] { expect has_outline(tab, side, y, Vector(1.0, 0.0)) }
+  for end in [area.y, area.y + area.height] { expect has_outline(tab, x, end, Vector(0.0, 1.0)) }
+  BoundingBox { x: sky.x + area.x, y: sky.y + area.y, width: area.width, height: area.height }
+}
+
+// The outline is paler than the sky that's a few steps across it.
+fn has_outline(tab: BrowserTab, x: F64, y: F64, step: Vector) -> Bool {
+  reds = [-4.0, 0.0, 4.0].map(
+    steps => tab.color_at(css("#sky"), x + step.x * steps, y + step.y * steps).r
+  )
+  reds[1] > max(reds[0], reds[2])
+}
+
 fn expect_area_in_view(tab: BrowserTab, width: Int, height: Int) {
   tab.resize(width, height)
   wait(250ms)
-  sky = tab.bounding_box(css("#sky"))
-  camera = Camera { width: sky.width, height: sky.height }
-  corner = (area_reach * -1.0 - camera.place_at(0.0, 0.0)) * camera.scale()
-  size = area_reach * (2.0 * camera.scale())
-  area = BoundingBox { x: sky.x + corner.x, y: sky.y + corner.y, width: size.x, height: size.y }
-
+  (sky, area) = (tab.bounding_box(css("#sky")), area_on_screen(tab))
   screen = BoundingBox { x: 0.0, y: 0.0, width: F64(width), height: F64(height) }
   expect is_within(area, sky) and is_within(sky, screen)
   panels = tab.bounding_boxes(css(".board, .news, .cockpit > *"))
@@ -93,4 +111,30 @@ test "on every screen, all of the writing area is in view at the first box and t
   wait(57s)
   expect tab.has_text(css(".news"), "Last box")
   for (width, height) in screens { expect_area_in_view(tab, width, height) }
+}
+
+// These are the heights that the guide had before there was a writing area.
+test "the guide gives up none of its height on an upright phone" {
+  set_time_limit(2m)
+  tab = take_off()
+  for (width, height, guide) in [
+    (390, 800, 214.0), (390, 664, 194.0), (360, 600, 165.0), (320, 568, 150.0),
+  ] {
+    tab.resize(width, height)
+    wait(250ms)
+    expect area_on_screen(tab).height / 600.0 * 440.0 >= guide
+  }
+}
+
+test "the mouse leads to the place that it's over, where the panels have squeezed the sky" {
+  set_time_limit(2m)
+  tab = take_off()
+  tab.resize(800, 790)
+  wait(250ms)
+
+  // The plane takes off 140 below the area's top, and stays level only if it's led along that line.
+  area = area_on_screen(tab)
+  tab.point_at(css("#sky"), 400.0, area.y + area.height * 140.0 / 600.0)
+  wait(1s)
+  expect numbers(tab, "#knots") == [75]
 }

@@ -1,10 +1,17 @@
-// Marks that only the pilot sees: what's left to write, what to scrub, and where the plane is led.
+// Marks that only the pilot sees: where to write, what to scrub, and where the plane is led.
 import browser
 import ../rules/flight { Flight }
 import ../rules/guide { runs_to_scrub, runs_to_write }
 import ../rules/letters { dots_of, strokes_of }
 import ../rules/vector { Vector }
+import ../rules/writing_area { area_reach }
 import ./shapes { Pen, disc, ink, line, ring }
+
+pub fn outline_writing_area(pen: Pen) {
+  pen.stroke_style = "#ffffff30"
+  pen.line_width = 3
+  pen.stroke_rect(-area_reach.x, -area_reach.y, area_reach.x * 2.0, area_reach.y * 2.0)
+}
 
 pub fn draw_letter_guide(pen: Pen, flight: Flight) {
   strokes = strokes_of(flight.leader())

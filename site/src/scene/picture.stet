@@ -6,7 +6,7 @@ import ./backdrop { draw_backdrop }
 import ./biplane { draw_plane }
 import ./camera { Camera }
 import ./celebration { Faces, draw_balloons, draw_confetti, load_faces }
-import ./hints { cross_out_strays, draw_letter_guide, draw_target }
+import ./hints { cross_out_strays, draw_letter_guide, draw_target, outline_writing_area }
 import ./shapes { Pen, placed }
 import ./skywriting { Stamps, draw_smoke, make_stamps }
 import ./street { draw_street }
@@ -26,8 +26,9 @@ pub data Frame {
   target: Vector? = none,
 }
 
-pub fn paint(pen: Pen, art: Art, flight: Flight, frame: Frame) {
-  (camera, seconds) = (fit_to_screen(pen), frame.seconds)
+pub fn paint(pen: Pen, art: Art, camera: Camera, flight: Flight, frame: Frame) {
+  seconds = frame.seconds
+  fit_to_screen(pen, camera)
   draw_backdrop(pen, camera, flight.village, seconds)
   draw_street(pen, flight.village, camera.side(), seconds)
   draw_van(pen, flight.count)
@@ -37,7 +38,11 @@ pub fn paint(pen: Pen, art: Art, flight: Flight, frame: Frame) {
   }
 
   draw_crowd(pen, flight, camera.side(), seconds)
-  if frame.shows_hints { draw_letter_guide(pen, flight) }
+  if frame.shows_hints {
+    outline_writing_area(pen)
+    draw_letter_guide(pen, flight)
+  }
+
   draw_smoke(pen, art.stamps, flight)
   if frame.shows_hints {
     cross_out_strays(pen, flight)
@@ -49,19 +54,18 @@ pub fn paint(pen: Pen, art: Art, flight: Flight, frame: Frame) {
   placed(pen, ahead.x, ahead.y, () => draw_plane(pen, flight.plane, flight.trail, seconds))
 }
 
-fn fit_to_screen(pen: Pen) -> Camera {
+fn fit_to_screen(pen: Pen, camera: Camera) {
   canvas = pen.canvas
   (width, height) = (device_pixels(canvas.client_width), device_pixels(canvas.client_height))
   if canvas.width != width { canvas.width = width }
   if canvas.height != height { canvas.height = height }
 
-  camera = Camera { width: F64(width), height: F64(height) }
   pen.reset_transform()
+  pen.scale(F64(width) / camera.width, F64(height) / camera.height)
   pen.scale(camera.scale(), camera.scale())
   pen.translate(camera.side(), -camera.top())
   pen.line_cap = :round
   pen.line_join = :round
-  camera
 }
 
 // Soft smoke gains nothing from more than twice the pixels.

@@ -37,7 +37,7 @@ li {
 
 .note { padding: 0 0.3em; font-size: 0.9em }
 
-.news { grid-area: news; justify-self: center }
+.news { grid-area: news }
 
 .news p {
   padding: 0.4em 1.1em;
@@ -45,6 +45,10 @@ li {
   font: bold 1.2em/1.3 var(--font-heading);
   text-align: center;
   text-wrap: balance;
+}
+
+@media (max-height: 340px), (max-aspect-ratio: 1) and (max-height: 740px) {
+  .news p { padding-block: 0.25em; font-size: 1em; line-height: 1.2 }
 }
 
 @media (prefers-reduced-motion: no-preference) {
@@ -56,6 +60,7 @@ li {
 }
 
 @media (max-aspect-ratio: 1) {
+  .news { justify-self: center }
   .board { align-self: stretch; align-content: space-between; gap: 0.2em; padding: 0.5em }
   li { padding-block: 0.15em 0.3em }
   li > :global(:first-child) { font-size: 0.8em }

@@ -1,5 +1,6 @@
 // The canvas, and the loop that moves the game on and paints it.
 import browser
+import page { Rect }
 import ../game
 import ../input
 import ../rules/flight { Trail }
@@ -24,10 +25,23 @@ pub view Sky() {
     on.pointercancel={input.set_mouse_trail(:clear)}
     on.contextmenu.prevent={}
   ></canvas>
+
+  // The page's grid gives this whatever room the panels leave.
+  if game.is_in_flight { <div id="clearing"></div> }
+}
+
+fn measure_camera() -> Camera? {
+  sky = try page.rect("#sky")
+  Camera { width: sky.width, height: sky.height, clearing: rect_over(sky, "#clearing") }
+}
+
+fn rect_over(sky: Rect, selector: Str) -> Rect? {
+  rect = try page.rect(selector)
+  Rect { ..rect, x: rect.x - sky.x, y: rect.y - sky.y }
 }
 
 fn follow_pointer(event: PointerEvent) {
-  camera = Camera { width: event.width, height: event.height }
+  camera = measure_camera() else return
   input.point_at(camera.place_at(event.x, event.y))
   if not event.touch and not event.pen { input.set_mouse_trail(trail_from_buttons(event)) }
 }
@@ -60,7 +74,8 @@ fn animate(canvas: HTMLCanvasElement) {
   art = Art()
   var last_frame = await Window.next_frame()
   loop {
-    paint(pen, art, game.flight, frame_at(last_frame / 1000.0))
+    camera = measure_camera() else return
+    paint(pen, art, camera, game.flight, frame_at(last_frame / 1000.0))
     now = await Window.next_frame()
     seconds = min(now - last_frame, longest_frame_ms) / 1000.0
     if not is_still() { game.advance(seconds) }
