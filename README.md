@@ -16,7 +16,7 @@ It's written in Stet, whose pages are experimental. It has only been tried in Ch
 | Keys | ↑ pulls, ↓ pushes, ← or → rolls over. WASD works too | Hold Space | Hold X or Shift |
 | Touch | Lead the plane with one finger | Hold Smoke | Hold Scrub |
 
-Write over the dots, and scrub the crosses. A climb costs speed and a long one stalls, so dive first. Escape pauses, and so does leaving the tab. At the edge of the airspace, the plane turns back by itself.
+Write over the dots, and scrub the crosses. A climb costs speed and a long one stalls, so dive first. Escape pauses, and so does leaving the tab. At the edge of the airspace, the plane turns back by itself. While it's off the screen or behind a panel, a marker points to it.
 
 Smoke stays only in the **writing area**, which is the same on every screen. Where a letter is 440 tall, it goes 360 to each side of the guide's middle, and 300 above and below. Smoke that's laid outside it, or blown out of it, thins away as scrubbed smoke does, and isn't read. During a flight the area has a faint outline, and is all in view, clear of the boards, levers and announcement. To make room, a wide window shrinks the scene if it has to, and a short upright phone slides it down and keeps the guide's size.
 

@@ -56,6 +56,16 @@ test "a marker shows the plane while it's off the side of a phone" {
   expect has_red_near(tab, 364.0, 200.0, 24)
 }
 
+test "the marker shows while the plane is behind a board, and not where there's room to see it" {
+  set_time_limit(2m)
+  tab = take_off()
+  (width, is_marked) = each((1024, true), (1600, false))
+  tab.resize(width, 768)
+  wait(5500ms)
+  area = area_on_screen(tab)
+  expect has_red_near(tab, area.x + area.width * 0.94, area.y + area.height * 0.3, 12) == is_marked
+}
+
 const screens = [
   (390, 800), (800, 390), (1024, 768), (1280, 800), (320, 568), (360, 600), (390, 664),
   (568, 320), (667, 280), (768, 1024), (700, 700), (800, 790), (1920, 1080),

@@ -8,3 +8,7 @@ pub const area_reach = Vector(360.0, 300.0)
 pub fn is_in_writing_area(place: Vector) -> Bool {
   place.x.abs() <= area_reach.x and place.y.abs() <= area_reach.y
 }
+
+pub fn nearest_in_writing_area(place: Vector) -> Vector {
+  Vector(place.x.clamp(-area_reach.x, area_reach.x), place.y.clamp(-area_reach.y, area_reach.y))
+}

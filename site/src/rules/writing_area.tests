@@ -30,3 +30,6 @@ test "the wash reaches every part of the area, right into its corners" {
 
   expect smoke.puffs.is_empty()
 }
+
+expect nearest_in_writing_area(Vector(-500.0, 20.0)) == Vector(-360.0, 20.0)
+expect nearest_in_writing_area(Vector(400.0, -400.0)) == Vector(360.0, -300.0)

@@ -1,5 +1,6 @@
 // Paints one frame, from the back of the scene to the front.
 import browser
+import page { Rect }
 import ../rules/flight { Flight }
 import ../rules/vector { Vector }
 import ./backdrop { draw_backdrop }
@@ -7,6 +8,7 @@ import ./biplane { draw_plane }
 import ./camera { Camera }
 import ./celebration { Faces, draw_balloons, draw_confetti, load_faces }
 import ./hints { cross_out_strays, draw_letter_guide, draw_target, outline_writing_area }
+import ./marker { draw_marker, is_out_of_sight }
 import ./shapes { Pen, placed }
 import ./skywriting { Stamps, draw_smoke, make_stamps }
 import ./street { draw_street }
@@ -24,6 +26,8 @@ pub data Frame {
   seconds_cheered: F64 = 0.0,
   shows_hints: Bool = false,
   target: Vector? = none,
+  // What lies over the canvas, in the camera's pixels.
+  panels: List<Rect> = [],
 }
 
 pub fn paint(pen: Pen, art: Art, camera: Camera, flight: Flight, frame: Frame) {
@@ -45,6 +49,8 @@ pub fn paint(pen: Pen, art: Art, camera: Camera, flight: Flight, frame: Frame) {
 
   draw_smoke(pen, art.stamps, flight)
   if frame.shows_hints {
+    is_plane_hidden = is_out_of_sight(flight.plane.position, camera, frame.panels)
+    if is_plane_hidden { draw_marker(pen, flight.plane, seconds) }
     cross_out_strays(pen, flight)
     if frame.target is some(target) { draw_target(pen, target) }
   }

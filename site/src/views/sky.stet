@@ -32,11 +32,11 @@ pub view Sky() {
 
 fn measure_camera() -> Camera? {
   sky = try page.rect("#sky")
-  Camera { width: sky.width, height: sky.height, clearing: rect_over(sky, "#clearing") }
+  Camera { width: sky.width, height: sky.height, clearing: rect_over_sky("#clearing") }
 }
 
-fn rect_over(sky: Rect, selector: Str) -> Rect? {
-  rect = try page.rect(selector)
+fn rect_over_sky(selector: Str) -> Rect? {
+  (sky, rect) = (try page.rect("#sky"), try page.rect(selector))
   Rect { ..rect, x: rect.x - sky.x, y: rect.y - sky.y }
 }
 
@@ -61,6 +61,7 @@ fn frame_at(seconds: F64) -> Frame {
     seconds_cheered: game.seconds_cheered,
     shows_hints: game.is_in_flight,
     target: input.target,
+    panels: [".count", ".crowd", ".news", ".cockpit"].filter_map(panel => rect_over_sky(panel)),
   }
 }
 
