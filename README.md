@@ -43,7 +43,7 @@ These hold for every election and every way of flying. The claims are in site/sr
 - **The last box arrives with exactly the village's stated time left,** on the game's own clock. That this clock keeps real time is only tested, and it runs slow below four frames a second.
 - The crowd never looks past more than a twentieth of the smoke. That what it looks past is dabs is only tested.
 - Once time is up, nothing changes the smoke or the cheer.
-- **All the smoke is in the writing area, and a puff that's there stays until you scrub it or the wind blows it out.**
+- **All the smoke is in the writing area, and a puff that's there stays until you scrub it or the wind blows it out.** Where the area's edges are, where puffs are laid, and how the wind moves them are only tested.
 - The wash removes just the puffs in its reach. How far it reaches is only tested.
 
 ## What's only tested
@@ -54,7 +54,7 @@ These hold for every election and every way of flying. The claims are in site/sr
 - The writing area has room for each letter to drift until time is up, and the wash reaches all over it. It's in view on thirteen sizes of screen, at the first box and the last.
 - The lead is never tied, and changes at least twice. Each village can be won, by the autopilot that flies behind the menu.
 - The announcements, the paper's report and the rosettes.
-- The page: its keys, left mouse button and touch, pausing, and what the boards and the canvas show. During a flight, the crowd's reading is refreshed twice a second.
+- The page: its keys, left mouse button and touch, pausing, the plane's marker, and what the boards and the canvas show. During a flight, the crowd's reading is refreshed twice a second.
 
 No test covers the right mouse button, or how the sound sounds.
 
