@@ -3,7 +3,7 @@ import ./ballot { Candidate }
 import ./count { Count }
 import ./crowd { Reading, is_fair, read_sky }
 import ./election { fill_boxes }
-import ./plane { Plane, Stick }
+import ./plane { Plane, Stick, is_in_sky }
 import ./smoke { Smoke }
 import ./vector { Vector }
 import ./villages { Mascot, Village, mascots_of }
@@ -31,6 +31,8 @@ pub type Flight {
   claim if @count.is_over() { is_fair(@reading, @smoke.places(), @village) }
   // All the smoke that there is to read is in the writing area.
   claim every puff in @smoke.puffs { is_in_writing_area(puff.position) }
+  // The plane stays in the sky, and never hits the village.
+  claim is_in_sky(@plane.position)
 
 pub fn Flight.new(village: Village, seed: Int) -> Flight {
   Flight { village, count: Count(fill_boxes(seed), village.final_seconds) }

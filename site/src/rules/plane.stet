@@ -26,6 +26,12 @@ const airspace_side = 390.0
 const airspace_top = -320.0
 const airspace_bottom = 310.0
 
+// The plane never leaves this box. It's room enough to turn back in, except from the very fastest
+// dives, which skim along the bottom.
+const sky_side = 519.0
+const sky_top = -419.0
+const sky_bottom = 439.0
+
 // A pull of 1 is the stick hard back, and -1 is hard forward. A plane that isn't rolled is upright
 // when it flies to the right, and a rolled one is upright when it flies to the left.
 pub data Stick { pull: F64 = 0.0, is_rolled: Bool = false }
@@ -40,16 +46,20 @@ pub data Plane {
   is_stalled: Bool = false,
 }
 
+pub spec fn is_in_sky(place: Vector) -> Bool { place.x.abs() < 520.0 and -420.0 < place.y < 440.0 }
+
 pub fn Plane.velocity(self) -> Vector { Vector.polar(@heading, @speed) }
 
 pub fn Plane.tail(self) -> Vector { @position - Vector.polar(@heading, 14.0) }
 
 pub fn Plane.tick(edit self, stick: Stick) {
+  claim is_in_sky(@position)
+
   obeyed = if is_in_airspace(@position) { stick } else { @stick_toward(Vector {}) }
   @roll(obeyed.is_rolled)
   if @is_stalled { @drop_nose() } else { @pitch(obeyed.pull) }
   @trade_height_for_speed()
-  @position += @velocity() * tick_seconds
+  @position = nearest_in_sky(@position + @velocity() * tick_seconds)
 }
 
 // The rolling and pulling that a pilot would do to head for a place.
@@ -65,6 +75,13 @@ pub fn Plane.stick_toward(self, target: Vector) -> Stick {
 
 fn is_in_airspace(place: Vector) -> Bool {
   place.x.abs() <= airspace_side and airspace_top <= place.y <= airspace_bottom
+}
+
+fn nearest_in_sky(place: Vector) -> Vector {
+  Vector(
+    place.x.max_ignoring_nan(-sky_side).min_ignoring_nan(sky_side),
+    place.y.max_ignoring_nan(sky_top).min_ignoring_nan(sky_bottom),
+  )
 }
 
 fn Plane.roll(edit self, is_rolled: Bool) {

@@ -37,15 +37,55 @@ test "a stalled plane drops its nose and flies again" {
   expect not flown(stalled, 90).is_stalled
 }
 
-test "no handling of the stick hits the village or leaves the sky" (moves: List<(i8, Bool, u8)>) {
-  var plane = Plane {}
+// Flies each pull and roll for its number of ticks, and returns the places that the plane passed.
+fn fly_safely(moves: [(F64, Bool, Int)]) -> List<Vector> {
+  var plane = Plane {}, path = List<Vector>(), ticks_away = 0, ticks_stalled = 0
   for (pull, is_rolled, ticks) in moves {
-    for _ in 0..Int(ticks) {
-      plane.tick(Stick { pull: F64(pull) / 128.0, is_rolled })
+    for _ in 0..ticks {
+      from = plane.position
+      plane.tick(Stick { pull, is_rolled })
+      path.push(plane.position)
       expect plane.position.x.abs() < 520.0 and -420.0 < plane.position.y < 440.0
       expect 30.0 < plane.speed < 230.0
+
+      // It's the turning back that keeps the plane in, so it never seems to hit a wall.
+      expect plane.position.distance_to(from + plane.velocity() / 60.0) < 1.5
+      is_away = plane.position.x.abs() > 390.0 or not (-320.0 <= plane.position.y <= 310.0)
+      ticks_away = if is_away { ticks_away + 1 } else { 0 }
+      ticks_stalled = if plane.is_stalled { ticks_stalled + 1 } else { 0 }
+      expect ticks_away < 3 * 60 and ticks_stalled < 90
     }
   }
+
+  path
+}
+
+test "no handling of the stick hits the village or leaves the sky" (moves: List<(i8, Bool, u8)>) {
+  _ = fly_safely(
+    moves.map(((pull, is_rolled, ticks)) => (F64(pull) / 128.0, is_rolled, Int(ticks)))
+  )
+}
+
+// These two flights were the worst in a search of millions. Random ones don't come near them.
+test "the deepest dive pulls out above the village" {
+  path = fly_safely([
+    (1.0, false, 9), (1.0, true, 5), (0.0, false, 60), (1.0, false, 30), (-1.0, true, 21),
+    (1.0, true, 51), (-1.0, true, 8), (0.0, true, 39), (0.0, false, 60), (-1.0, true, 17),
+    (0.0, true, 56), (-1.0, true, 12), (1.0, true, 200),
+  ])
+
+  expect path.any(place => place.y > 430.0)
+}
+
+test "the widest turn stays in the sky" {
+  path = fly_safely([
+    (1.0, false, 9), (1.0, true, 3), (-1.0, false, 12), (1.0, false, 35), (-1.0, true, 27),
+    (1.0, false, 36), (0.0, true, 7), (0.0, false, 5), (1.0, false, 6), (0.0, false, 12),
+    (1.0, true, 3), (-1.0, true, 10), (0.0, false, 5), (0.0, true, 29), (-1.0, true, 2),
+    (1.0, false, 12), (0.0, true, 59), (-1.0, false, 42), (-1.0, true, 200),
+  ])
+
+  expect path.any(place => place.x.abs() > 505.0)
 }
 
 test "the plane can be led to a place on any side of it" {
