@@ -2,7 +2,7 @@
 import ./ballot { Candidate }
 import ./count { Count }
 import ./crowd { Reading, is_fair, read_sky }
-import ./election { fill_boxes }
+import ./election { fill_boxes, has_two_upsets, is_never_tied }
 import ./plane { Plane, Stick, is_in_sky }
 import ./smoke { Smoke }
 import ./vector { Vector }
@@ -27,6 +27,8 @@ pub type Flight {
   pub readonly bulletins: List<Bool> = [],
 }
   claim @count.final_seconds == @village.final_seconds
+  // The lead is never tied, and changes at least twice.
+  claim is_never_tied(@count.boxes) and has_two_upsets(@count.boxes)
   // The cheer goes to the letter that best matches the smoke that's left, whoever has won.
   claim if @count.is_over() { is_fair(@reading, @smoke.places(), @village) }
   // All the smoke that there is to read is in the writing area.
@@ -43,6 +45,12 @@ pub fn Flight.leader(self) -> Mascot { @mascot(@count.leader()) }
 pub fn Flight.crowds_pick(self) -> Mascot? { @mascot(try @reading.pick) }
 pub fn Flight.is_read_right(self) -> Bool { @reading.pick == @count.leader() }
 pub fn Flight.is_over(self) -> Bool { @count.is_over() }
+
+// The pilot is never told to write a name that's only level with another on the board.
+pub proof fn leader_is_clear(flight: Flight, rival: Candidate) {
+  claim rival == flight.count.leader()
+    or flight.count.tally[rival] < flight.count.tally[flight.count.leader()]
+}
 
 pub fn Flight.tick(edit self, controls: Controls) {
   claim @count.ticks_left() == max(0, old @count.ticks_left() - 1)
