@@ -4,7 +4,7 @@ import ./count { Count }
 import ./crowd { Reading, is_fair, read_sky }
 import ./election { fill_boxes, has_two_upsets, is_never_tied }
 import ./plane { Plane, Stick, is_in_sky }
-import ./smoke { Smoke }
+import ./smoke { Puff, Smoke }
 import ./vector { Vector }
 import ./villages { Mascot, Village, mascots_of }
 import ./writing_area { is_in_writing_area }
@@ -37,6 +37,9 @@ pub type Flight {
   claim is_in_sky(@plane.position)
 
 pub fn Flight.new(village: Village, seed: Int) -> Flight {
+  claim result.village == village and result.count.ticks_flown == 0
+  claim result.smoke.puffs.is_empty() and result.smoke.stroke_end is none
+
   Flight { village, count: Count(fill_boxes(seed), village.final_seconds) }
 }
 
@@ -54,6 +57,33 @@ pub proof fn leader_is_clear(flight: Flight, rival: Candidate) {
 
 pub fn Flight.tick(edit self, controls: Controls) {
   claim @count.ticks_left() == max(0, old @count.ticks_left() - 1)
+  claim @village == old @village and @count.boxes == old @count.boxes
+
+  // Smoke appears only while Smoke is held, behind the plane and in the leader's color. Scrub takes
+  // all that's in the plane's wash. Nothing else but the wind touches the sky.
+  claim if not old @is_over() {
+    puffs = old @smoke.puffs
+    trailed = match controls.trail {
+      :clear => puffs
+      :smoke => puffs + (old @smoke).puffs_up_to(@plane.tail(), old @count.leader())
+      :wash => puffs.filter(puff => not puff.is_in_wash(@plane.position))
+    }
+
+    blown = trailed.map(puff => puff.drifted(@village.wind, old @count.seconds_flown()))
+    identical(@smoke.puffs, blown.filter(puff => is_in_writing_area(puff.position)))
+  }
+
+  // A stroke lasts for as long as Smoke is held, so that two are never joined up.
+  claim if not old @is_over() {
+    if controls.trail == :smoke {
+      @smoke.has_carried_on(old @smoke, @plane.tail(), old @count.leader())
+    } else {
+      @smoke.stroke_end is none
+    }
+  }
+
+  // A pilot who isn't holding Smoke never finds more of it.
+  claim controls.trail == :smoke or @smoke.puffs.size <= old @smoke.puffs.size
 
   // A pilot never loses a puff, unless it's scrubbed or blown out of the writing area.
   claim old @is_over() or every puff in old @smoke.puffs {

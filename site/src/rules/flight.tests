@@ -53,3 +53,28 @@ test "a gale takes the smoke that leaves the writing area, and no other" {
   expect flight.smoke.puffs == stayed
   expect flight.reading == read_sky(stayed.map(puff => puff.position), :bluster)
 }
+
+type Moves = List<(i8, Bool, Trail, u8)> where it.size <= 12
+
+test "puffs are laid just behind the plane, one for each 7 that it flies with Smoke held" (
+  village: Village,
+  moves: Moves,
+) {
+  var flight = Flight(village, 1)
+  for (pull, is_rolled, trail, ticks) in moves {
+    var flown = 0.0
+    laid_before = flight.smoke.puffs_laid
+    for _ in 0..Int(ticks) {
+      from = flight.plane.tail()
+      flight.tick(Controls { stick: Stick { pull: F64(pull) / 128.0, is_rolled }, trail })
+      if trail == :smoke { flown += from.distance_to(flight.plane.tail()) }
+
+      behind = flight.plane.position - flight.plane.velocity() * (16.0 / flight.plane.speed)
+      fresh = flight.smoke.puffs.filter(puff => puff.age == tick_seconds)
+      expect fresh.all(puff => puff.position.distance_to(behind) < 2.5)
+    }
+
+    // A stroke's first tick only marks where it starts, and its last puff can be up to 7 short.
+    expect -7.0 < flown - 7.0 * F64(flight.smoke.puffs_laid - laid_before) < 13.0
+  }
+}

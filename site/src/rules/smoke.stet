@@ -27,16 +27,38 @@ pub data Smoke {
 
 pub fn Smoke.places(self) -> List<Vector> { @puffs.map(puff => puff.position) }
 
-// Puffs are spaced by distance, so that a fast stroke is as solid as a slow one.
 pub fn Smoke.write_to(edit self, place: Vector, color: Candidate) {
-  var end = @stroke_end else place
+  claim identical(@puffs, old @puffs + old @puffs_up_to(place, color))
+  claim @has_carried_on(old self, place, color)
+
+  fresh = @puffs_up_to(place, color)
+  @stroke_end = fresh.last()?.position else (@stroke_end else place)
+  @puffs_laid += fresh.size
+  @puffs.append(fresh)
+}
+
+// A stroke goes on from its latest puff, or until it has one, from where it began.
+pub spec fn Smoke.has_carried_on(self, before: Smoke, place: Vector, color: Candidate) -> Bool {
+  end = @stroke_end else return false
+  match before.puffs_up_to(place, color).last() {
+    some(latest) => identical(end, latest.position)
+    none => identical(end, before.stroke_end else place)
+  }
+}
+
+// The puffs that would carry the stroke on to a place. They're spaced by distance, so that a fast
+// stroke is as solid as a slow one.
+pub fn Smoke.puffs_up_to(self, place: Vector, color: Candidate) -> List<Puff> {
+  claim result.is_empty() != ((@stroke_end else place).distance_to(place) >= 7.0)
+  claim every puff in result { puff.color == color and puff.age == 0.0 }
+
+  var fresh = List<Puff>(), end = @stroke_end else place
   while end.distance_to(place) >= puff_spacing {
     end = end.toward(place, puff_spacing / end.distance_to(place))
-    @puffs.push(Puff { position: end, color, number: @puffs_laid })
-    @puffs_laid += 1
+    fresh.push(Puff { position: end, color, number: @puffs_laid + fresh.size })
   }
 
-  @stroke_end = end
+  fresh
 }
 
 pub fn Smoke.end_stroke(edit self) { @stroke_end = none }
@@ -69,6 +91,8 @@ fn Puff.as_wisp(self, blast: Vector) -> Wisp {
 }
 
 pub fn Puff.is_in_wash(self, propeller: Vector) -> Bool {
+  claim result == (@position.distance_to(propeller) <= 46.0)
+
   @position.distance_to(propeller) <= wash_radius
 }
 
@@ -80,6 +104,8 @@ pub fn Smoke.drift(edit self, wind: F64, seconds_flown: F64) {
 
 // The puff after one more tick in the wind.
 pub fn Puff.drifted(self, wind: F64, seconds_flown: F64) -> Puff {
+  claim result.color == @color and result.number == @number
+
   age = @age + tick_seconds
   looseness = min(1.0, age / settling_seconds)
   step = current_at(@position, seconds_flown) * (wind * looseness * tick_seconds)

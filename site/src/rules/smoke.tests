@@ -43,3 +43,18 @@ test "a line thins away from where it leaves the writing area" {
   expect smoke.places().map(place => place.x.round()) == [347.0, 354.0]
   expect smoke.wisps.map(wisp => wisp.position.x.round()) == [361.0, 368.0, 375.0]
 }
+
+test "wind carries an upright line downwind, and no puff much faster than it blows" {
+  (wind, seconds_flown) = (each(0.6, -1.2, 2.0), each(0.0, 45.0, 89.0))
+  line = List.filled_by(86, at => Vector(100.0, F64(at) * 7.0 - 300.0))
+  var smoke = Smoke { puffs: line.map(place => Puff { position: place, color: 0, age: 12.0 }) }
+  for _ in 0..60 { smoke.drift(wind, seconds_flown) }
+
+  var carried = 0.0
+  for at, place in smoke.places() {
+    expect place.distance_to(line[at]) < 1.3 * wind.abs()
+    carried += (place.x - line[at].x) / F64(line.size)
+  }
+
+  expect carried.is_near(0.45 * wind, 0.02)
+}

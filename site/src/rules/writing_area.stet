@@ -6,6 +6,8 @@ import ./vector { Vector }
 pub const area_reach = Vector(360.0, 300.0)
 
 pub fn is_in_writing_area(place: Vector) -> Bool {
+  claim result == (-360.0 <= place.x <= 360.0 and -300.0 <= place.y <= 300.0)
+
   place.x.abs() <= area_reach.x and place.y.abs() <= area_reach.y
 }
 
