@@ -32,7 +32,9 @@ A flight can earn three rosettes, and the browser remembers your best in each vi
 
 A letter's match is the share of it that has smoke on it, times the share of the smoke that's on it, as a whole percent. The crowd tries each letter where the guide is, and also fitted to wherever the smoke is, and takes the better of the two. It ignores color, and never sees the tally. It guesses even from one puff, and a tie goes to the earlier name on the ballot paper.
 
-**The crowd looks past dabs, up to a twentieth of the smoke.** A dab is a run of at most 14 puffs. Alone or in a clump with other dabs, it has to be more than 62 from the rest of the smoke, where a letter is 440 tall and puffs are laid 7 apart. The letters are matched without the dabs, and then each loses one point. If there are too many dabs, the outermost are left out first. The rest count in full, as does any longer or nearer stroke, and can still mislead the crowd. A scrap of the letter itself is a dab too, if it has been cut off that far.
+Smoke and letter are on each other in full within 18, and that credit falls evenly to none at 62. Only the latest puff in each square of 14 counts, so going over a stroke again adds little. Fitting moves the smoke and stretches it, across and down, to fill the letter's box, but enlarges it no more than a letter of 45% of the size needs.
+
+**The crowd looks past dabs, up to a twentieth of the smoke.** A run is puffs that were laid one after another, each within 25 of the one before, and a dab is a run of at most 14. Alone or in a clump with other dabs, it has to be more than 62 from the rest of the smoke, where a letter is 440 tall and puffs are laid 7 apart. The letters are matched without the dabs, and then each loses one point. If there are too many dabs, the outermost are left out first. The rest count in full, as does any longer or nearer stroke, and can still mislead the crowd. A scrap of the letter itself is a dab too, if it has been cut off that far.
 
 ## What's proved
 

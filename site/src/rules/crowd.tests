@@ -1,5 +1,6 @@
 import random { Rng }
 import ./letters { strokes_of }
+import ./skies { up_to }
 import ./smoke { Puff, Smoke }
 
 fn letter(village: Village, candidate: Candidate) -> List<Vector> {
@@ -97,10 +98,6 @@ test "beside a stray puff, an R is an R until its leg is scrubbed" {
 }
 
 expect read_sky([Vector(1.0, 2.0)], :puddle).pick is not none
-
-fn up_to(edit rng: Rng, across: F64, down: F64) -> Vector {
-  Vector((rng.float() * 2.0 - 1.0) * across, (rng.float() * 2.0 - 1.0) * down)
-}
 
 // A letter as a player might fly it: wobbly, off the middle, and 65% to 105% of the guide's size.
 fn rough_letter(village: Village, written: Candidate, passes: Int, edit rng: Rng) -> List<Vector> {

@@ -1,3 +1,5 @@
+import ./skies { untidy_sky }
+
 fn row(puffs: Int, y: F64) -> List<Vector> { List.filled_by(puffs, at => Vector(F64(at) * 7.0, y)) }
 
 // A stroke of 20 puffs that has been gone over several times.
@@ -37,3 +39,59 @@ test "of too many dabs, the outermost are overlooked" {
 }
 
 expect without_dabs([]).is_empty() and without_dabs(row(1, 0.0)) == row(1, 0.0)
+
+// README.md's rule on dabs, worked out puff by puff. It shares no code with the game's.
+pub fn plainly_without_dabs(smoke: [Vector]) -> List<Vector> {
+  puffs = List.filled_by(smoke.size, at => at)
+  (run_of, clump_of) = (run_numbers(smoke), clump_numbers(smoke))
+  clumps = puffs
+    .map(number => puffs.filter(at => clump_of[at] == number))
+    .filter(clump => not clump.is_empty())
+    .filter(clump => clump.all(at => run_of.count(run => run == run_of[at]) <= 14))
+
+  var total = Vector {}
+  for place in smoke { total += place }
+  outness = smoke.map(place => length_between(place, total / F64(smoke.size)))
+
+  var left_out = List<Int>()
+  for clump in clumps.sorted_by(clump => -clump.map(at => outness[at]).sorted()[0]) {
+    if (left_out.size + clump.size) * 20 <= smoke.size { left_out.extend(clump) }
+  }
+
+  puffs.filter(at => not left_out.has(at)).map(at => smoke[at])
+}
+
+pub fn length_between(a: Vector, b: Vector) -> F64 {
+  (across, down) = (a.x - b.x, a.y - b.y)
+  (across * across + down * down).sqrt()
+}
+
+// Each puff gets the number of the first in its run.
+fn run_numbers(smoke: [Vector]) -> List<Int> {
+  var numbers = List.filled_by(smoke.size, at => at)
+  for at in 1..smoke.size {
+    if length_between(smoke[at - 1], smoke[at]) <= 25.0 { numbers[at] = numbers[at - 1] }
+  }
+
+  numbers
+}
+
+// Each puff gets the number of the first in its clump.
+fn clump_numbers(smoke: [Vector]) -> List<Int> {
+  var numbers = List.filled_by(smoke.size, at => at)
+  for later in 0..smoke.size {
+    for earlier in 0..later {
+      (low, high) = (min(numbers[earlier], numbers[later]), max(numbers[earlier], numbers[later]))
+      if low != high and length_between(smoke[earlier], smoke[later]) <= 62.0 {
+        numbers = numbers.map(number => if number == high { low } else { number })
+      }
+    }
+  }
+
+  numbers
+}
+
+test "the crowd looks past just the puffs that a plain model does" (seed: Int) {
+  smoke = untidy_sky(seed)
+  expect without_dabs(smoke) == plainly_without_dabs(smoke)
+}
