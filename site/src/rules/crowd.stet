@@ -10,12 +10,15 @@ import ./villages { Village, mascots_of }
 pub data Reading { matches: [Int; candidate_count] = [0; candidate_count], pick: Candidate? = none }
 
 pub spec fn is_fair(reading: Reading, smoke: [Vector], village: Village) -> Bool {
-  are_matches_true = every candidate in 0..candidate_count {
-    reading.matches[candidate] == match_for(candidate, smoke, village)
+  are_matches_true = every candidate, mascot in mascots_of(village) {
+    reading.matches[candidate] == likeness(smoke, dots_of(mascot))
   }
 
+  // A tie goes to the earlier name on the ballot paper.
   is_best_picked = match reading.pick {
-    some(pick) => every other in reading.matches { other <= reading.matches[pick] }
+    some(pick) => every rival, percent in reading.matches {
+      percent < reading.matches[pick] or (percent == reading.matches[pick] and pick <= rival)
+    }
     none => true
   }
 

@@ -65,6 +65,10 @@ test "an empty sky says nothing, but the crowd will guess from a single puff" {
   expect read_sky([Vector(480.0, 0.0)], :puddle).pick is not none
 }
 
+test "a puff that's as like an H as an M is read as H, which is first on the ballot paper" {
+  expect read_sky([Vector(0.0, 0.0)], :bluster) == Reading { matches: [7, 6, 7, 0], pick: 0 }
+}
+
 test "filling the sky with smoke is no way to write a letter" (village: Village) {
   fog = sketch(List.filled(15, "############"[..]))
   expect read_sky(fog, village).matches.all(percent => percent < 60)

@@ -3,6 +3,8 @@ import ./ballot { Candidate }
 import ./count { Count }
 import ./crowd { Reading, is_fair, read_sky }
 import ./election { fill_boxes, has_two_upsets, is_never_tied }
+import ./letters { dots_of }
+import ./likeness { likeness }
 import ./plane { Plane, Stick, is_in_sky }
 import ./smoke { Puff, Smoke }
 import ./vector { Vector }
@@ -45,9 +47,23 @@ pub fn Flight.new(village: Village, seed: Int) -> Flight {
 
 pub fn Flight.mascot(self, candidate: Candidate) -> Mascot { mascots_of(@village)[candidate] }
 pub fn Flight.leader(self) -> Mascot { @mascot(@count.leader()) }
-pub fn Flight.crowds_pick(self) -> Mascot? { @mascot(try @reading.pick) }
 pub fn Flight.is_read_right(self) -> Bool { @reading.pick == @count.leader() }
 pub fn Flight.is_over(self) -> Bool { @count.is_over() }
+
+pub fn Flight.crowds_pick(self) -> Mascot? {
+  // No mascot is passed over for one whose initial is less like the smoke.
+  claim if @is_over() {
+    smoke = @smoke.places()
+    match result {
+      none => @smoke.puffs.is_empty()
+      some(cheered) => mascots_of(@village).has(cheered) and every rival in mascots_of(@village) {
+        likeness(smoke, dots_of(rival)) <= likeness(smoke, dots_of(cheered))
+      }
+    }
+  }
+
+  @mascot(try @reading.pick)
+}
 
 // The pilot is never told to write a name that's only level with another on the board.
 pub proof fn leader_is_clear(flight: Flight, rival: Candidate) {

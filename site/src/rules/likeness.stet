@@ -15,6 +15,14 @@ const smallest_letter = 0.45
 
 // Dabs take a point from every letter alike, so they favor none.
 pub fn likeness(smoke: [Vector], letter: [Vector]) -> Percent {
+  claim result
+    == if smoke.is_empty() {
+      0
+    } else {
+      penalty = if without_dabs(smoke).size == smoke.size { 0 } else { 1 }
+      max(0, likeness_of_shape(without_dabs(smoke), letter) - penalty)
+    }
+
   if smoke.is_empty() { return 0 }
   writing = without_dabs(smoke)
   percent = likeness_of_shape(writing, letter)
