@@ -20,6 +20,8 @@ pub fn Vector.toward(self, other: Vector, share: F64) -> Vector { self + (other 
 
 // This is infinite if there are no places.
 pub fn Vector.distance_to_nearest(self, places: [Vector]) -> F64 {
+  claim result.is_nan() or every place in places { result <= @distance_to(place) }
+
   var nearest = F64.infinity()
   for place in places { nearest = min(nearest, @distance_to(place)) }
   nearest
