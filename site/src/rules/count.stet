@@ -20,7 +20,8 @@ pub type Count {
 }
   claim @boxes.size == box_count and 1 <= @opened <= box_count
   claim @ticks_flown >= 0 and @ticks_left() >= 0
-  claim @opened == min(box_count, 1 + @ticks_flown / ticks_between_boxes)
+  // Five boxes are opened, 15 seconds apart.
+  claim @opened == min(5, 1 + @ticks_flown / (15 * ticks_per_second))
   // The running tally always equals the boxes opened so far.
   claim every candidate in 0..candidate_count {
     @tally[candidate] == @boxes[..@opened].sum(box => Int(box.votes[candidate]))
@@ -80,7 +81,13 @@ pub fn Count.ticks_left(self) -> Int {
 pub fn Count.is_over(self) -> Bool { @ticks_left() == 0 }
 
 pub fn Count.seconds_flown(self) -> F64 { F64(@ticks_flown) * tick_seconds }
-pub fn Count.seconds_left(self) -> Int { whole_seconds(@ticks_left()) }
+
+pub fn Count.seconds_left(self) -> Int {
+  // The clock rounds up, so it shows zero only once time is up.
+  claim (result - 1) * ticks_per_second < @ticks_left() <= result * ticks_per_second
+
+  whole_seconds(@ticks_left())
+}
 
 pub fn Count.ticks_to_next_box(self) -> Int? {
   if @opened == box_count { return none }

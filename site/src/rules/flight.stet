@@ -7,6 +7,7 @@ import ./letters { dots_of }
 import ./likeness { likeness }
 import ./plane { Plane, Stick, is_in_sky }
 import ./smoke { Puff, Smoke }
+import ./ticks { ticks_per_second }
 import ./vector { Vector }
 import ./villages { Mascot, Village, mascots_of }
 import ./writing_area { is_in_writing_area }
@@ -29,6 +30,7 @@ pub type Flight {
   pub readonly bulletins: List<Bool> = [],
 }
   claim @count.final_seconds == @village.final_seconds
+  claim @bulletins.size == @count.opened - 1
   // The lead is never tied, and changes at least twice.
   claim is_never_tied(@count.boxes) and has_two_upsets(@count.boxes)
   // The cheer goes to the letter that best matches the smoke that's left, whoever has won.
@@ -107,6 +109,19 @@ pub fn Flight.tick(edit self, controls: Controls) {
     blown = puff.drifted(@village.wind, old @count.seconds_flown())
     is_kept = any kept in @smoke.puffs { identical(kept, blown) }
     is_kept or is_scrubbed or not is_in_writing_area(blown.position)
+  }
+
+  // The crowd reads the sky afresh twice a second.
+  claim if @count.ticks_flown % (ticks_per_second / 2) == 0 {
+    is_fair(@reading, @smoke.places(), @village)
+  }
+
+  // As each box comes, a bulletin says whether the crowd is reading whoever led until then.
+  claim if @count.opened == old @count.opened {
+    @bulletins == old @bulletins
+  } else {
+    is_fair(@reading, @smoke.places(), @village)
+      and @bulletins == old @bulletins + [@reading.pick == old @count.leader()]
   }
 
   // Once time is up, no more flying can change the smoke or the cheer.

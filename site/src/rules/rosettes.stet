@@ -1,5 +1,7 @@
 // The three rosettes that a pilot can earn in each village.
 import ./flight { Flight }
+import ./letters { dots_of }
+import ./likeness { likeness }
 
 const bulletins_needed = 3
 const match_needed = 80
@@ -19,6 +21,16 @@ pub fn Rosette.goal(self) -> Text {
 }
 
 pub fn Rosette.is_earned(self, flight: Flight) -> Bool {
+  spec is_winner_cheered = flight.crowds_pick() == flight.leader()
+  claim if flight.is_over() {
+    result == match self {
+      :true_result => is_winner_cheered
+      :town_crier => flight.bulletins.count(was_right => was_right) >= 3
+      :copperplate =>
+        is_winner_cheered and likeness(flight.smoke.places(), dots_of(flight.leader())) >= 80
+    }
+  }
+
   match self {
     :true_result => flight.is_read_right()
     :town_crier => flight.bulletins.count(was_right => was_right) >= bulletins_needed
