@@ -95,7 +95,8 @@ class RightButton(unittest.TestCase):
     def setUpClass(cls):
         assert CHROMIUM, "Put chromium on the PATH, or set CHROME_PATH."
         files = functools.partial(QuietFiles, directory=os.environ["SITE"])
-        server = http.server.ThreadingHTTPServer(("127.0.0.1", int(os.environ["PORT"])), files)
+        server = http.server.ThreadingHTTPServer(("127.0.0.1", 0), files)
+        cls.url = f"http://127.0.0.1:{server.server_port}"
         threading.Thread(target=server.serve_forever, daemon=True).start()
         cls.addClassCleanup(server.server_close)
         cls.addClassCleanup(server.shutdown)
@@ -105,7 +106,7 @@ class RightButton(unittest.TestCase):
         self.addCleanup(shutil.rmtree, profile, ignore_errors=True)
         self.browser = Browser(profile)
         self.addCleanup(self.browser.close)
-        self.browser.call("Page.navigate", url=os.environ["URL"])
+        self.browser.call("Page.navigate", url=self.url)
         self.held = []
         self.point_at(*self.middle_of("button.primary"))  # This is Take off.
         self.press("left")
