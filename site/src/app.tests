@@ -50,6 +50,19 @@ test "a second roll puts the plane upright again" {
   expect knots_after_pulling(tab) < 65
 }
 
+test "pushing dives, and WASD flies as the arrows do" {
+  set_time_limit(2m)
+  (roll, key, does_dive) =
+    each(("", "down", true), ("", "s", true), ("", "w", false), ("a", "w", true), ("d", "w", true))
+
+  tab = take_off()
+  if roll != "" { tab.press(roll) }
+  tab.key_down(key)
+  wait(750ms)
+  knots = numbers(tab, "#knots")[0]
+  expect if does_dive { knots > 80 } else { knots < 70 }
+}
+
 test "a key takes the stick from a mouse that's resting in the sky" {
   tab = take_off()
   point_to(tab, 350.0, -160.0)
@@ -90,6 +103,22 @@ test "scrubbing takes over from smoke while both are held" {
   tab.key_up("x")
   wait(500ms)
   expect is_on(tab, "Smoke") and not is_on(tab, "Scrub")
+}
+
+test "Shift scrubs, and so does a finger on the lever" {
+  tab = take_off()
+  tab.key_down("shift")
+  wait(250ms)
+  expect is_on(tab, "Scrub")
+  tab.key_up("shift")
+  wait(250ms)
+  expect not is_on(tab, "Scrub")
+  tab.finger_down("Scrub", 10.0, 10.0)
+  wait(250ms)
+  expect is_on(tab, "Scrub")
+  tab.cancel_touch()
+  wait(250ms)
+  expect not is_on(tab, "Scrub")
 }
 
 test "leaving the tab pauses the flight, and lets go of a held key" {

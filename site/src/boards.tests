@@ -34,6 +34,17 @@ test "the last box arrives with the time that the menu stated" {
   expect tab.texts(css("#opened, #clock")) == ["5 of 5 boxes", "20 s"]
 }
 
+test "the clock keeps the same time on a fast screen" {
+  set_time_limit(2m)
+  tab = take_off()
+  tab.resize(320, 568)  // A small sky is quicker to paint.
+  tab.set_frame_rate(each(50, 144))
+  wait(1700ms)
+  expect tab.texts(css("#clock")) == ["89 s"]
+  wait(400ms)
+  expect tab.texts(css("#clock")) == ["88 s"]
+}
+
 test "a pause stops the clock, and starting again resets it and clears the sky" {
   set_time_limit(2m)
   tab = take_off()

@@ -31,4 +31,9 @@ pub table mascots_of(village: Village) -> [Mascot; candidate_count] {
   :bluster => [:hen, :narwhal, :mouse, :koala]
 }
 
+expect Village.all.map(village => Int(village.final_seconds)) == [30, 25, 20]
+
+expect Village.all.map(village => mascots_of(village).map(mascot => mascot.initial).join(""))
+  == ["COGU", "FPRB", "HNMK"]
+
 expect Mascot.all.all(mascot => mascot.title.starts_with(mascot.initial))
