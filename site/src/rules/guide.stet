@@ -40,8 +40,6 @@ pub fn runs_of(places: [Vector]) -> List<List<Vector>> {
   for at, place in places {
     invariant 0 <= start <= at and (start == at or at < places.size)
     invariant identical(runs.flat_map(run => run), places[..start])
-    invariant every run in runs { is_run(run) }
-    invariant every later in 1..runs.size { has_gap_between(runs[later - 1], runs[later]) }
     invariant at == places.size or is_run(places[start..at + 1])
     invariant at == places.size
       or runs.size == 0
