@@ -6,7 +6,7 @@ import ./election { fill_boxes, has_two_upsets, is_never_tied }
 import ./letters { dots_of }
 import ./likeness { likeness }
 import ./plane { Plane, Stick, is_in_sky }
-import ./smoke { Puff, Smoke }
+import ./smoke { Smoke }
 import ./ticks { ticks_per_second }
 import ./vector { Vector }
 import ./villages { Mascot, Village, mascots_of }

@@ -56,6 +56,22 @@ test "a gale takes the smoke that leaves the writing area, and no other" {
 
 type Moves = List<(i8, Bool, Trail, u8)> where it.size <= 12
 
+test "the plane flies by the stick alone, whatever the village or the trail" (
+  village: Village,
+  moves: Moves,
+) {
+  var flight = Flight(village, 1), alone = Plane {}
+  for (pull, is_rolled, trail, ticks) in moves {
+    stick = Stick { pull: F64(pull) / 128.0, is_rolled }
+    for _ in 0..Int(ticks) {
+      flight.tick(Controls { stick, trail })
+      alone.tick(stick)
+    }
+  }
+
+  expect flight.plane == alone
+}
+
 test "puffs are laid just behind the plane, one for each 7 that it flies with Smoke held" (
   village: Village,
   moves: Moves,

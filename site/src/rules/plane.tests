@@ -66,7 +66,7 @@ test "no handling of the stick hits the village or leaves the sky" (moves: List<
   )
 }
 
-// These two flights were the worst in a search of millions. Random ones don't come near them.
+// These three flights were the worst in a search of millions. Random ones don't come near them.
 test "the deepest dive pulls out above the village" {
   path = fly_safely([
     (1.0, false, 9), (1.0, true, 5), (0.0, false, 60), (1.0, false, 30), (-1.0, true, 21),
@@ -86,6 +86,17 @@ test "the widest turn stays in the sky" {
   ])
 
   expect path.any(place => place.x.abs() > 505.0)
+}
+
+test "the highest climb stays in the sky" {
+  path = fly_safely([
+    (1.0, false, 9), (1.0, true, 3), (1.0, false, 11), (-1.0, false, 4), (0.0, false, 51),
+    (-1.0, false, 8), (1.0, false, 116), (0.0, true, 55), (-1.0, true, 56), (1.0, false, 57),
+    (1.0, true, 193), (-1.0, false, 29), (-1.0, true, 36), (1.0, true, 3), (0.0, false, 9),
+    (0.0, true, 50), (-1.0, true, 11), (1.0, false, 49), (-1.0, true, 200),
+  ])
+
+  expect path.any(place => place.y < -395.0)
 }
 
 test "the plane can be led to a place on any side of it" {

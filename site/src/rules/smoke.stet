@@ -51,6 +51,7 @@ pub spec fn Smoke.has_carried_on(self, before: Smoke, place: Vector, color: Cand
 pub fn Smoke.puffs_up_to(self, place: Vector, color: Candidate) -> List<Puff> {
   claim result.is_empty() != ((@stroke_end else place).distance_to(place) >= 7.0)
   claim every puff in result { puff.color == color and puff.age == 0.0 }
+  claim every at, puff in result { puff.number == @puffs_laid + at }
 
   var fresh = List<Puff>(), end = @stroke_end else place
   while end.distance_to(place) >= puff_spacing {
