@@ -4,8 +4,8 @@ A skywriting game on a 2D canvas. A village is choosing a mascot, and you're the
 
 It's written in Stet, whose pages are experimental. It has only been tried in Chromium.
 
-    stet run --watch    # serves the page, and needs Node 22.15 or later
-    stet test           # the page tests need Chromium
+    stet run --watch      # serves the page, and needs Node 22.15 or later
+    stet test --scripts   # the page tests need Chromium, and the script needs Python 3 too
     stet prove
 
 ## How to fly
@@ -38,27 +38,35 @@ Smoke and letter are on each other in full within 18, and that credit falls even
 
 ## What's proved
 
-These hold for every election and every way of flying. The claims are in site/src/rules, in count.stet, crowd.stet, dabs.stet, flight.stet and smoke.stet.
+These hold for every election and every way of flying. The claims are in site/src/rules. They start from the controls that a flight is given and end at its state, so they don't cover the keys, the mouse or what's drawn.
 
-- **The crowd cheers for the letter that best matches the remaining smoke,** whoever won. It cheers for nobody only if no smoke is left. That the match agrees with a person's eye is only tested.
-- **The running tally always equals the boxes opened so far.** Nobody has more votes than the leader, and no flight ends with a box still shut.
-- **The last box arrives with exactly the village's stated time left,** on the game's own clock. That this clock keeps real time is only tested, and it runs slow below four frames a second.
-- The crowd never looks past more than a twentieth of the smoke. That what it looks past is dabs is only tested.
+- **The crowd cheers for the letter that best matches the remaining smoke,** whoever won, and a tie goes to the earlier name. It cheers for nobody only if no smoke is left. It reads the sky in the same way twice a second during the flight. The formula for a match, and the letters' shapes, are only tested.
+- **The crowd looks past nothing but dabs:** whole runs of at most 14 puffs, more than 62 from all the smoke that it reads. They're never more than a twentieth of the smoke, and cost each letter one point, down to none. The rest is matched with no puff added or repeated. That it does look past dabs when it can, outermost first, is only tested.
+- **The running tally always equals the boxes opened so far.** There are five, 15 seconds apart, and no flight ends with one still shut.
+- **The lead is never tied, and changes at least twice.** The leader has more votes than anyone else.
+- **The last box arrives with exactly the village's stated time left,** on the game's own clock, which reaches zero only when time is up. That this clock keeps real time is only tested, and it runs slow below four frames a second.
+- **Smoke appears only while Smoke is held,** in the leader's color. Some is laid whenever the plane's tail is 7 or more from the end of the stroke, and letting go ends the stroke. Just where the puffs go, and how many there are, is only tested.
+- **Scrub removes every puff within 46 of the plane,** and no other.
+- **All the smoke is in the writing area, and a puff that's there stays until you scrub it or the wind blows it out.** The area's edges are as given above. Only the wind moves a puff, but how it does so is only tested.
 - Once time is up, nothing changes the smoke or the cheer.
-- **All the smoke is in the writing area, and a puff that's there stays until you scrub it or the wind blows it out.** Where the area's edges are, where puffs are laid, and how the wind moves them are only tested.
-- The wash removes just the puffs in its reach. How far it reaches is only tested.
+- **The plane stays in the sky:** less than 520 to each side of the guide's middle, 420 above and 440 below. That's so because its place is checked on every tick, and held inside those limits. That it turns back by itself, and is hardly ever held, is only tested. The very fastest dives do skim the bottom.
+- A finished flight earns one rosette just when the winner is cheered, another if that's with a match of 80% or more, and another just when the crowd was reading the leader as three or more boxes came.
+
+Every distance here is measured by one function, which is only tested. Indexes and sums that the compiler can't prove safe are checked at run time. The proofs say nothing of a flight that fails such a check or hangs, and that none does is only tested.
 
 ## What's only tested
 
+- The matches, and the dabs that are left out, agree with plain models of "How the crowd reads", on generated skies.
 - The crowd reads perfect, small, wind-bent and hand-sketched letters rightly, and gives a sky full of smoke a poor match.
 - Up to three dabs don't change what a plain letter says, and cost it little. A whole stray stroke costs more.
-- Climbs lose speed, stalls recover, and the plane stays in the sky. Wind bends old lines and spares new ones.
+- The plane obeys the stick, climbs lose speed and stalls recover. It's back in the airspace within three seconds, on random flights and on the deepest, widest and highest that a search found.
+- Puffs are laid just behind the plane, 7 apart. Wind carries old lines downwind and bends them, and spares new ones.
 - The writing area has room for each letter to drift until time is up, and the wash reaches all over it. It's in view on thirteen sizes of screen, at the first box and the last.
-- The lead is never tied, and changes at least twice. Each village can be won, by the autopilot that flies behind the menu.
-- The announcements, the paper's report and the rosettes.
-- The page: its keys, left mouse button and touch, pausing, the plane's marker, and what the boards and the canvas show. During a flight, the crowd's reading is refreshed twice a second.
+- Each village has the initials and the time in the table above, and can be won, by the autopilot that flies behind the menu.
+- The announcements, the paper's report, and remembering the rosettes.
+- The page: its keys, both mouse buttons and touch, pausing, the plane's marker, and what the boards and the canvas show. A page test can hold only the left button, so test/right_button.py drives Chromium for the right one.
 
-No test covers the right mouse button, or how the sound sounds.
+No test covers how the sound sounds.
 
 ## The code
 
