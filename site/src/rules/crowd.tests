@@ -90,6 +90,17 @@ test "one stray puff doesn't change what a plain letter says" {
   expect reading.pick == written
 }
 
+test "nor does a puff that's too near the letter to be looked past" {
+  (village, initial, dots, puff) = each(
+    (Village.puddle, "O", shrunk(dots_of(:owl), 0.8), Vector(200.0, 40.0)),
+    (Village.bramble, "B", shrunk(dots_of(:badger), 0.7), Vector(-100.0, 210.0)),
+    (Village.bluster, "N", shrunk(dots_of(:narwhal), 0.7), Vector(170.0, -170.0)),
+  )
+
+  expect puff.distance_to_nearest(dots) < 62.0
+  expect initial_read(dots + [puff], village) == initial
+}
+
 test "beside a stray puff, an R is an R until its leg is scrubbed" {
   places = shrunk(dots_of(:rabbit), 0.7) + [take_off_puff]
   var smoke = Smoke { puffs: places.map(place => Puff { position: place, color: 0 }) }
