@@ -165,6 +165,26 @@ test "up to three dabs, in all a twentieth of the smoke, cost a letter one to te
   expect 1 <= before.matches[written] - after.matches[written] <= 10
 }
 
+test "a speck of up to four puffs, near a letter or far from it, costs ten points at most" (
+  village: Village,
+  written: Candidate,
+  seed: Int,
+) {
+  var rng = random.new(seed)
+  clean = rough_letter(village, written, 1 + rng.below(4), edit rng)
+  start = clean[rng.below(clean.size)] + Vector.polar(rng.float() * 6.3, rng.float() * 100.0)
+  step = Vector.polar(rng.float() * 6.3, 7.0)
+  speck = List.filled_by(1 + rng.below(4), at => start + step * F64(at))
+
+  // Puffs that carry on from the end of a stroke are part of that stroke, and not a speck.
+  is_at_end = clean[clean.size - 1].distance_to(start) <= 25.0
+  if is_at_end { return }
+
+  (before, after) = (read_sky(clean, village), read_sky(clean + speck, village))
+  expect after.pick == written
+  expect before.matches[written] - after.matches[written] <= 10
+}
+
 test "a whole stray stroke is worth scrubbing, however often the letter was gone over" (
   village: Village,
   written: Candidate,
