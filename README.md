@@ -30,11 +30,11 @@ A flight can earn three rosettes, and the browser remembers your best in each vi
 
 ## How the crowd reads
 
-A letter's match is the share of it that has smoke on it, times the share of the smoke that's on it, as a whole percent. The crowd tries each letter where the guide is, and also fitted to wherever the smoke is, and takes the better of the two. It ignores color, and never sees the tally. It guesses even from one puff, and a tie goes to the earlier name on the ballot paper.
+A letter's match is the share of it that has smoke on it, times the share of the smoke that's on it, as a whole percent. The crowd tries each letter where the guide is, and also fitted to wherever the smoke is, and takes the best match. It ignores color, and never sees the tally. It guesses even from one puff, and a tie goes to the earlier name on the ballot paper.
 
-Smoke and letter are on each other in full within 18, and that credit falls evenly to none at 62. Only the latest puff in each square of 14 counts, so going over a stroke again adds little. Fitting moves the smoke and stretches it, across and down, to fill the letter's box, but enlarges it no more than a letter of 45% of the size needs.
+Smoke and letter are on each other in full within 18, and that credit falls evenly to none at 62. Only the latest puff in each square of 14 counts, so going over a stroke again adds little. Fitting moves the smoke and stretches it, across and down, to fill the letter's box, but enlarges it no more than a letter of 45% of the size needs. It's tried twice: once so that all the smoke fills the box, and once so that just the strokes do, which keeps a speck that sticks out from squashing the letter. Either way, all the smoke is matched.
 
-**The crowd looks past dabs, up to a twentieth of the smoke.** A run is puffs that were laid one after another, each within 25 of the one before, and a dab is a run of at most 14. Alone or in a clump with other dabs, it has to be more than 62 from the rest of the smoke, where a letter is 440 tall and puffs are laid 7 apart. The letters are matched without the dabs, and then each loses one point. If there are too many dabs, the outermost are left out first. The rest count in full, as does any longer or nearer stroke, and can still mislead the crowd. A scrap of the letter itself is a dab too, if it has been cut off that far.
+**The crowd looks past dabs, up to a twentieth of the smoke.** A run is puffs that were laid one after another, each within 25 of the one before, and a dab is a run of at most 14. A longer run is a stroke. To be looked past, a dab or a clump of them has to be more than 62 from the rest of the smoke, where a letter is 440 tall and puffs are laid 7 apart. The letters are matched without the dabs, and then each loses one point. If there are too many dabs, the outermost are left out first. The rest, and any nearer ones, are matched like other smoke. A stray stroke can still mislead the crowd. A scrap of the letter itself is a dab too, if it has been cut off that far.
 
 ## What's proved
 
@@ -58,7 +58,7 @@ Every distance here is measured by one function, which is only tested. Indexes a
 
 - The matches, and the dabs that are left out, agree with plain models of "How the crowd reads", on generated skies.
 - The crowd reads perfect, small, wind-bent and hand-sketched letters rightly, and gives a sky full of smoke a poor match.
-- Up to three dabs don't change what a plain letter says, and cost it little. A whole stray stroke costs more.
+- Up to three dabs that are looked past don't change what a plain letter says, and cost it ten points at most. Nor does one speck of up to four puffs, however near it is. A whole stray stroke costs more.
 - The plane obeys the stick, climbs lose speed and stalls recover. It's back in the airspace within three seconds, on random flights and on the deepest, widest and highest that a search found.
 - Puffs are laid just behind the plane, 7 apart. Wind carries old lines downwind and bends them, and spares new ones.
 - The writing area has room for each letter to drift until time is up, and the wash reaches all over it. It's in view on thirteen sizes of screen, at the first box and the last.

@@ -72,6 +72,11 @@ pub fn without_dabs(smoke: [Vector]) -> List<Vector> {
   puffs_except(overlooked, runs)
 }
 
+// The puffs of all the runs that are too long to be dabs.
+pub fn strokes_in(smoke: [Vector]) -> List<Vector> {
+  runs_of(smoke).filter(run => run.size > longest_dab).flat_map(run => run)
+}
+
 fn puffs_except(overlooked: Set<Int>, runs: [List<Vector>]) -> List<Vector> {
   spec all = runs.flat_map(run => run)
   claim result.size <= all.size and if overlooked.is_empty() { result.size == all.size }

@@ -61,6 +61,14 @@ pub fn plainly_without_dabs(smoke: [Vector]) -> List<Vector> {
   puffs.filter(at => not left_out.has(at)).map(at => smoke[at])
 }
 
+pub fn plain_strokes(smoke: [Vector]) -> List<Vector> {
+  run_of = run_numbers(smoke)
+  List
+    .filled_by(smoke.size, at => at)
+    .filter(at => run_of.count(run => run == run_of[at]) >= 15)
+    .map(at => smoke[at])
+}
+
 pub fn length_between(a: Vector, b: Vector) -> F64 {
   (across, down) = (a.x - b.x, a.y - b.y)
   (across * across + down * down).sqrt()

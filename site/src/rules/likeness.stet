@@ -1,5 +1,5 @@
 // How much some smoke looks like a letter.
-import ./dabs { without_dabs }
+import ./dabs { strokes_in, without_dabs }
 import ./vector { Vector }
 
 pub type Percent = Int where 0 <= it <= 100
@@ -33,7 +33,14 @@ pub fn likeness(smoke: [Vector], letter: [Vector]) -> Percent {
 // that has drifted, or was written small, can still be read.
 fn likeness_of_shape(smoke: [Vector], letter: [Vector]) -> Percent {
   patches = patches_of(smoke)
-  best = max(overlap(patches, letter), overlap(fitted(patches, letter), letter))
+  var best = max(overlap(patches, letter), overlap(fitted(patches, patches, letter), letter))
+
+  // One speck that sticks out would squash the whole letter, so the strokes get a try at the box.
+  strokes = strokes_in(smoke)
+  if 0 < strokes.size < smoke.size {
+    best = max(best, overlap(fitted(patches, patches_of(strokes), letter), letter))
+  }
+
   (best * 100.0).round().to_int_clamped(0, 100)
 }
 
@@ -64,9 +71,9 @@ fn share_near(places: [Vector], others: [Vector]) -> F64 {
   credit / F64(places.size)
 }
 
-// The smoke, moved and stretched to fill the same box as the letter.
-fn fitted(smoke: [Vector], letter: [Vector]) -> List<Vector> {
-  (from, to) = (bounds_of(smoke), bounds_of(letter))
+// The smoke, moved and stretched so that a part of it fills the same box as the letter.
+fn fitted(smoke: [Vector], part: [Vector], letter: [Vector]) -> List<Vector> {
+  (from, to) = (bounds_of(part), bounds_of(letter))
   wider = to.size.x / max(from.size.x, to.size.x * smallest_letter)
   taller = to.size.y / max(from.size.y, to.size.y * smallest_letter)
   smoke.map(place => {

@@ -1,5 +1,5 @@
 // README.md's formula for a match, worked out plainly. It shares no code with the game's.
-import ./dabs { length_between, plainly_without_dabs }
+import ./dabs { length_between, plain_strokes, plainly_without_dabs }
 import ./letters { dots_of }
 import ./skies { untidy_sky }
 import ./villages { Mascot }
@@ -30,9 +30,9 @@ fn share_on(places: [Vector], others: [Vector]) -> F64 {
   share
 }
 
-// Fits the smoke to the letter in one direction.
-fn stretched(smoke: [F64], letter: [F64]) -> List<F64> {
-  (from, to) = (smoke.sorted(), letter.sorted())
+// Fits the smoke to the letter in one direction, going by a part of it.
+fn stretched(smoke: [F64], part: [F64], letter: [F64]) -> List<F64> {
+  (from, to) = (part.sorted(), letter.sorted())
   (from_span, to_span) = (from[from.size - 1] - from[0], to[to.size - 1] - to[0])
   stretch = min(to_span / from_span, 1.0 / 0.45)
   smoke.map(at => to[0] + to_span / 2.0 + (at - from[0] - from_span / 2.0) * stretch)
@@ -43,14 +43,14 @@ fn plain_match(smoke: [Vector], letter: [Vector]) -> F64 {
   if smoke.is_empty() { return 0.0 }
   writing = plainly_without_dabs(smoke)
   in_place = latest_in_each_square(writing)
-  across = stretched(in_place.map(place => place.x), letter.map(dot => dot.x))
-  down = stretched(in_place.map(place => place.y), letter.map(dot => dot.y))
-  moved = List.filled_by(in_place.size, at => Vector(across[at], down[at]))
-
-  percent = 100.0 * max(
-    share_on(letter, in_place) * share_on(in_place, letter),
-    share_on(letter, moved) * share_on(moved, letter),
-  )
+  var percent = 100.0 * share_on(letter, in_place) * share_on(in_place, letter)
+  for part in [in_place, latest_in_each_square(plain_strokes(writing))] {
+    if part.is_empty() { continue }
+    across = stretched(in_place.map(at => at.x), part.map(at => at.x), letter.map(at => at.x))
+    down = stretched(in_place.map(at => at.y), part.map(at => at.y), letter.map(at => at.y))
+    moved = List.filled_by(in_place.size, at => Vector(across[at], down[at]))
+    percent = max(percent, 100.0 * share_on(letter, moved) * share_on(moved, letter))
+  }
 
   if writing == smoke { percent } else { max(0.0, percent - 1.0) }
 }
