@@ -143,6 +143,15 @@ test "after a pause, Space makes smoke and doesn't press Pause again" {
   expect not tab.is_visible("Fly on")
 }
 
+test "a pause holds when Space, which was down for smoke, is let go" {
+  tab = take_off()
+  tab.key_down("space")
+  tab.click("Pause")
+  tab.key_repeat("space")
+  tab.key_up("space")
+  expect tab.is_visible("Fly on")
+}
+
 test "sound that's turned off stays off after a reload" {
   tab = take_off()
   expect is_on(tab, "Sound")
