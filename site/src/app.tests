@@ -152,6 +152,30 @@ test "a pause holds when Space, which was down for smoke, is let go" {
   expect tab.is_visible("Fly on")
 }
 
+test "a key that's held down does just what one press of it does" {
+  set_time_limit(3m)
+  (button, key, screen) = each(
+    ("Pause", "escape", "paused"),
+    ("Pause", "enter", "paused"),
+    ("Pause", "space", "flying"),
+    ("Fly on", "escape", "flying"),
+    ("Fly on", "enter", "flying"),
+    ("Fly on", "space", "flying"),
+    ("Villages", "enter", "menu"),
+    ("Villages", "space", "menu"),
+  )
+
+  // A key that toggles on every repeat would be right after an even number of them.
+  repeats = each(1, 2)
+  tab = take_off()
+  if button != "Pause" { tab.click("Pause") }
+  tab.focus(button)
+  tab.key_down(key)
+  for _ in 0..repeats { tab.key_repeat(key) }
+  tab.key_up(key)
+  expect tab.attribute(css("main"), "class") == "at-{screen} light"
+}
+
 test "sound that's turned off stays off after a reload" {
   tab = take_off()
   expect is_on(tab, "Sound")
