@@ -15,8 +15,9 @@ task pause_when_away {
 }
 
 fn press_key(event: KeyEvent) {
+  input.ignore_repeat(event)
   if game.phase != :flying or event.ctrl or event.meta or event.alt { return }
-  if event.key == "Escape" {
+  if event.key == "Escape" and not event.repeat {
     event.prevent_default()
     game.pause()
   } else if input.command_for(event.code) is not none {

@@ -154,7 +154,9 @@ test "a pause holds when Space, which was down for smoke, is let go" {
 
 test "a key that's held down does just what one press of it does" {
   set_time_limit(3m)
-  (button, key, screen) = each(
+  tab = open_game()
+  tab.resize(320, 568)  // A small sky is quicker to paint.
+  for (button, key, screen) in [
     ("Pause", "escape", "paused"),
     ("Pause", "enter", "paused"),
     ("Pause", "space", "flying"),
@@ -163,17 +165,21 @@ test "a key that's held down does just what one press of it does" {
     ("Fly on", "space", "flying"),
     ("Villages", "enter", "menu"),
     ("Villages", "space", "menu"),
-  )
+  ] {
+    // A key that toggled on every repeat would be right after an even number of them.
+    for repeats in 1..=2 {
+      tab.click("Take off")
+      if button != "Pause" { tab.click("Pause") }
+      tab.focus(button)
+      tab.key_down(key)
+      for _ in 0..repeats { tab.key_repeat(key) }
+      tab.key_up(key)
+      expect tab.attribute(css("main"), "class") == "at-{screen} light"
 
-  // A key that toggles on every repeat would be right after an even number of them.
-  repeats = each(1, 2)
-  tab = take_off()
-  if button != "Pause" { tab.click("Pause") }
-  tab.focus(button)
-  tab.key_down(key)
-  for _ in 0..repeats { tab.key_repeat(key) }
-  tab.key_up(key)
-  expect tab.attribute(css("main"), "class") == "at-{screen} light"
+      if screen == "flying" { tab.click("Pause") }
+      if screen != "menu" { tab.click("Villages") }
+    }
+  }
 }
 
 test "sound that's turned off stays off after a reload" {

@@ -31,6 +31,11 @@ pub fn press_key(code: Str) {
   if command is :pull | :push | :roll { @target = none }
 }
 
+// A held key's repeats would work whichever control the first press brought up, such as Fly on.
+pub fn ignore_repeat(event: KeyEvent) {
+  if event.repeat and event.key is "Escape" | "Enter" | " " { event.prevent_default() }
+}
+
 pub fn release_key(code: Str) { @held_keys.swap_remove(code) }
 pub fn hold_lever(trail: Trail) { @held_levers.add(trail) }
 pub fn release_lever(trail: Trail) { @held_levers.swap_remove(trail) }

@@ -50,7 +50,12 @@ view Lever(trail: Trail, label: Str, hint: Str) {
 }
 
 pub view PauseDialog() {
-  <Dialog class="paper" aria-label="Paused" on.close={game.resume()}>
+  <Dialog
+    class="paper"
+    aria-label="Paused"
+    on.close={game.resume()}
+    on.keydown={input.ignore_repeat(event)}
+  >
     <h2>"Paused"</h2>
     <HowToFly/>
     <div class="row">
