@@ -21,6 +21,16 @@ test "on a phone that's on its side, Take off shows without scrolling" {
   expect button.y + button.height < 340.0
 }
 
+test "on a phone that's on its side, the last screen shows all four matches" {
+  set_time_limit(5m)
+  tab = take_off(village: "Bluster Head")
+  tab.resize(844, 340)
+  wait(81s)
+  expect tab.is_visible("Fly again")
+  matches = tab.bounding_boxes(css(".percent"))
+  expect matches.count(box => box.y + box.height <= 340.0) == 4
+}
+
 // Some pixels along the street, where the van drives and the placards bob.
 fn street_colors(tab: BrowserTab) -> List<Int> {
   List.filled_by(24, step => Int(tab.color_at(css("#sky"), F64(step) * 25.0, 720.0).g))
