@@ -71,17 +71,30 @@ const screens = [
   (568, 320), (667, 280), (768, 1024), (700, 700), (800, 790), (1920, 1080),
 ]
 
-// Where the writing area is in the window. The outline on the canvas has to agree.
-fn area_on_screen(tab: BrowserTab) -> BoundingBox {
-  (sky, room) = (tab.bounding_box(css("#sky")), tab.bounding_box(css("#clearing")))
-  clearing = Rect { x: room.x - sky.x, y: room.y - sky.y, width: room.width, height: room.height }
-  area = Camera { width: sky.width, height: sky.height, clearing }.box_around(Vector {}, area_reach)
+// Where the camera puts the writing area on the canvas.
+fn area_on_canvas(tab: BrowserTab) -> Rect {
+  sky = tab.bounding_box(css("#sky"))
+  var clearing: Rect? = none
+  if tab.count(css("#clearing")) > 0 {
+    room = tab.bounding_box(css("#clearing"))
+    clearing = Rect { x: room.x - sky.x, y: room.y - sky.y, width: room.width, height: room.height }
+  }
 
+  Camera { width: sky.width, height: sky.height, clearing }.box_around(Vector {}, area_reach)
+}
+
+// Where the writing area is in the window. During a flight, its outline has to agree.
+fn area_on_screen(tab: BrowserTab) -> BoundingBox {
+  (sky, area) = (tab.bounding_box(css("#sky")), area_on_canvas(tab))
+  if not tab.is_visible("Fly again") { expect_outline(tab, area) }
+  BoundingBox { x: sky.x + area.x, y: sky.y + area.y, width: area.width, height: area.height }
+}
+
+fn expect_outline(tab: BrowserTab, area: Rect) {
   // These places are away from the sun, against which the outline doesn't show.
   (x, y) = (area.x + area.width * 0.4, area.y + area.height * 0.08)
   for side in [area.x, area.x + area.width] { expect has_outline(tab, side, y, Vector(1.0, 0.0)) }
   for end in [area.y, area.y + area.height] { expect has_outline(tab, x, end, Vector(0.0, 1.0)) }
-  BoundingBox { x: sky.x + area.x, y: sky.y + area.y, width: area.width, height: area.height }
 }
 
 // The outline is paler than the sky that's a few steps across it.
@@ -92,14 +105,14 @@ fn has_outline(tab: BrowserTab, x: F64, y: F64, step: Vector) -> Bool {
   reds[1] > max(reds[0], reds[2])
 }
 
-fn expect_area_in_view(tab: BrowserTab, width: Int, height: Int) {
+fn expect_area_in_view(tab: BrowserTab, width: Int, height: Int, panel_count: Int = 8) {
   tab.resize(width, height)
   wait(250ms)
   (sky, area) = (tab.bounding_box(css("#sky")), area_on_screen(tab))
   screen = BoundingBox { x: 0.0, y: 0.0, width: F64(width), height: F64(height) }
   expect is_within(area, sky) and is_within(sky, screen)
-  panels = tab.bounding_boxes(css(".board, .news, .cockpit > *"))
-  expect panels.size == 8
+  panels = tab.bounding_boxes(css(".board, .news, .cockpit > *, .gazette"))
+  expect panels.size == panel_count
   expect panels.filter(panel => panel.overlaps(area) or not is_within(panel, screen)) == []
 }
 
@@ -108,7 +121,7 @@ fn is_within(inner: BoundingBox, outer: BoundingBox) -> Bool {
   is_between_sides and outer.y <= inner.y and inner.y + inner.height <= outer.y + outer.height
 }
 
-test "on every screen, all of the writing area is in view at the first box and the last" {
+test "on every screen, all of the writing area is in view at the first box, the last and the end" {
   set_time_limit(10m)
   tab = open_blank_tab()
   if each(false, true) { tab.add_touch_screen() }
@@ -121,6 +134,10 @@ test "on every screen, all of the writing area is in view at the first box and t
   wait(57s)
   expect tab.has_text(css(".news"), "Last box")
   for (width, height) in screens { expect_area_in_view(tab, width, height) }
+
+  tab.resize(320, 568)
+  wait(27s)
+  for (width, height) in screens { expect_area_in_view(tab, width, height, panel_count: 3) }
 }
 
 // These are the heights that the guide had before there was a writing area.
