@@ -18,7 +18,7 @@ It's written in Stet, whose pages are experimental. It has only been tried in Ch
 
 Write over the dots, and scrub the crosses. A climb costs speed and a long one stalls, so dive first. Escape pauses, and so does leaving the tab. At the edge of the airspace, the plane turns back by itself. While it's off the screen or behind a panel, a marker points to it.
 
-Smoke stays only in the **writing area**, which is the same on every screen. Where a letter is 440 tall, it goes 360 to each side of the guide's middle, and 300 above and below. Smoke that's laid outside it, or blown out of it, thins away as scrubbed smoke does, and isn't read. During a flight the area has a faint outline, and is all in view, clear of the boards, levers and announcement. To make room, a wide window shrinks the scene if it has to, and a short upright phone slides it down and keeps the guide's size.
+Smoke stays only in the **writing area**, which is the same on every screen. Where a letter is 440 tall, it goes 360 to each side of the guide's middle, and 300 above and below. Smoke that's laid outside it, or blown out of it, thins away as scrubbed smoke does, and isn't read. The area has a faint outline during a flight. Then and on the last screen it's all in view, clear of the boards, levers, announcement and paper. To make room, a wide window shrinks the scene if it has to, and a short upright phone slides it down and keeps the guide's size.
 
 | Village | Initials | Wind | Time left at the last box |
 |-|-|-|-|
@@ -61,7 +61,7 @@ Every distance here is measured by one function, which is only tested. Indexes a
 - Up to three dabs that are looked past don't change what a plain letter says, and cost it ten points at most. Nor does one speck of up to four puffs, however near it is. A whole stray stroke costs more.
 - The plane obeys the stick, climbs lose speed and stalls recover. It's back in the airspace within three seconds, on random flights and on the deepest, widest and highest that a search found.
 - Puffs are laid just behind the plane, 7 apart. Wind carries old lines downwind and bends them, and spares new ones.
-- The writing area has room for each letter to drift until time is up, and the wash reaches all over it. It's in view on thirteen sizes of screen, at the first box and the last.
+- The writing area has room for each letter to drift until time is up, and the wash reaches all over it. It's in view on thirteen sizes of screen, at the first box, the last and the end.
 - Each village has the initials and the time in the table above, and can be won, by the autopilot that flies behind the menu.
 - The announcements, the paper's report, and remembering the rosettes.
 - The page: its keys, held or pressed, both mouse buttons and touch, pausing, the plane's marker, and what the boards and the canvas show. A page test can hold only the left button, so test/right_button.py drives Chromium for the right one.

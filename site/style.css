@@ -29,10 +29,12 @@ main {
   background: var(--ink);
 }
 
+/* The paper is wider than a board only if the writing area, which needs 75vh, leaves it room. */
 .at-landed {
+  --side: clamp(16em, (100vw - 75vh) / 2 - 1.7em, 21em);
   grid-template:
-    "gazette . count" auto
-    "gazette . crowd" minmax(0, 1fr) / 21em 1fr 16em;
+    "gazette clearing count" auto
+    "gazette clearing crowd" minmax(0, 1fr) / var(--side) 1fr var(--side);
 }
 
 main :is(p, dl, dd, h1, h2, ul, ol) { margin: 0 }
@@ -111,7 +113,7 @@ dialog.paper { display: grid; gap: 1em }
   .at-landed {
     grid-template:
       "gazette gazette" auto
-      ". ." minmax(0, 1fr)
+      "clearing clearing" minmax(0, 1fr)
       "count crowd" auto / 1fr 1fr;
   }
 
@@ -121,7 +123,7 @@ dialog.paper { display: grid; gap: 1em }
 
 /* In a small, wide window, the panels shrink to fit, and leave a third of it for the writing area. */
 @media (orientation: landscape) and ((max-width: 580px) or (max-height: 300px)) {
-  .at-flying, .at-paused { font-size: min(1.9vw, 3.6vh) }
+  main:not(.at-menu) { font-size: min(1.9vw, 3.6vh) }
 }
 
 /* On a phone that's on its side, the poster's two halves go side by side. */

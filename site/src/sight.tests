@@ -71,21 +71,11 @@ const screens = [
   (568, 320), (667, 280), (768, 1024), (700, 700), (800, 790), (1920, 1080),
 ]
 
-// Where the camera puts the writing area on the canvas.
-fn area_on_canvas(tab: BrowserTab) -> Rect {
-  sky = tab.bounding_box(css("#sky"))
-  var clearing: Rect? = none
-  if tab.count(css("#clearing")) > 0 {
-    room = tab.bounding_box(css("#clearing"))
-    clearing = Rect { x: room.x - sky.x, y: room.y - sky.y, width: room.width, height: room.height }
-  }
-
-  Camera { width: sky.width, height: sky.height, clearing }.box_around(Vector {}, area_reach)
-}
-
 // Where the writing area is in the window. During a flight, its outline has to agree.
 fn area_on_screen(tab: BrowserTab) -> BoundingBox {
-  (sky, area) = (tab.bounding_box(css("#sky")), area_on_canvas(tab))
+  (sky, room) = (tab.bounding_box(css("#sky")), tab.bounding_box(css("#clearing")))
+  clearing = Rect { x: room.x - sky.x, y: room.y - sky.y, width: room.width, height: room.height }
+  area = Camera { width: sky.width, height: sky.height, clearing }.box_around(Vector {}, area_reach)
   if not tab.is_visible("Fly again") { expect_outline(tab, area) }
   BoundingBox { x: sky.x + area.x, y: sky.y + area.y, width: area.width, height: area.height }
 }
@@ -137,7 +127,10 @@ test "on every screen, all of the writing area is in view at the first box, the 
 
   tab.resize(320, 568)
   wait(27s)
-  for (width, height) in screens { expect_area_in_view(tab, width, height, panel_count: 3) }
+  for (width, height) in screens {
+    expect_area_in_view(tab, width, height, panel_count: 3)
+    expect is_within(tab.bounding_box("Fly again"), tab.bounding_box(css(".gazette")))
+  }
 }
 
 // These are the heights that the guide had before there was a writing area.

@@ -12,7 +12,7 @@ pub const scene_bottom = 590.0
 pub data Camera {
   width: F64,
   height: F64,
-  // During a flight, the room that the panels leave for the writing area. It's midway across.
+  // From take-off on, the room that the panels leave for the writing area. It's midway across.
   clearing: Rect? = none,
 }
 

@@ -65,7 +65,10 @@ li {
   li { padding-block: 0.15em 0.3em }
   li > :global(:first-child) { font-size: 0.8em }
   .crowd .initial { font-size: 1.1em }
+}
 
-  /* Under the finished letter, there's only room for the figures. */
+/* Under the finished letter, or beside it in a short window, there's only room for the figures. */
+@media (max-aspect-ratio: 1), (max-height: 420px) {
   :global(.at-landed) :is(header, .note) { display: none }
+  :global(.at-landed) .board { padding: 0.5em }
 }

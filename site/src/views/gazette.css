@@ -15,12 +15,29 @@ h1 { font-size: 2.2em; line-height: 1.05; text-align: center; outline: none }
 .rosettes small { display: block; color: var(--faded-ink) }
 .rosette { font-size: 2em }
 
-.choices { display: flex; flex-wrap: wrap; gap: 0.4em }
+/* The buttons stay in view while the rest of the paper scrolls. */
+.choices {
+  position: sticky;
+  bottom: 0;
+  display: flex;
+  flex-wrap: wrap;
+  gap: 0.4em;
+  background: var(--paper);
+  box-shadow: 0 0.8em 0 1.1em var(--paper);
+}
+
 .choices button { flex: 1 1 auto }
 
-@media (max-aspect-ratio: 1) {
+@media (max-aspect-ratio: 1), (max-height: 420px) {
   .gazette { gap: 0.5em }
   h1 { font-size: 1.8em }
+}
+
+@media (max-aspect-ratio: 1), (max-height: 420px) and (max-width: 740px) {
   .rosettes { grid-auto-flow: column }
   .rosettes small { display: none }
+}
+
+@media (orientation: landscape) and (max-height: 420px) and (max-width: 740px) {
+  .rosettes li { flex-direction: column; gap: 0.1em; font-size: 0.85em; text-align: center }
 }

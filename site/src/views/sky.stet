@@ -27,7 +27,7 @@ pub view Sky() {
   ></canvas>
 
   // The page's grid gives this whatever room the panels leave.
-  if game.is_in_flight { <div id="clearing"></div> }
+  if game.phase != :menu { <div id="clearing"></div> }
 }
 
 fn measure_camera() -> Camera? {
