@@ -180,5 +180,10 @@ class RightButton(unittest.TestCase):
                 self.release("right")
                 self.fly(0.5, expect_levers=[])
 
+    def test_it_makes_no_smoke_over_the_smoke_lever(self):
+        self.point_at(*self.middle_of("[aria-label=Smoke]"))
+        self.press("right")
+        self.fly(0.5, expect_levers=["Scrub"])
+
 
 unittest.main()
