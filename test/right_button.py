@@ -56,8 +56,7 @@ class Browser:
         self.last_id, self.session = 0, {}
         tab = self.call("Target.createTarget", url="about:blank")
         self.session = self.call("Target.attachToTarget", flatten=True, **tab)
-        self.call("Emulation.setDeviceMetricsOverride",
-                  width=1280, height=800, deviceScaleFactor=1, mobile=False)
+        self.resize(1280, 800)
         self.call("Page.enable")
         self.call("Page.addScriptToEvaluateOnNewDocument", source=FRAMES_ON_DEMAND)
 
@@ -82,6 +81,10 @@ class Browser:
         answer = self.call("Runtime.evaluate", expression=code, awaitPromise=True, returnByValue=True)
         assert "exceptionDetails" not in answer, answer
         return answer["result"].get("value")
+
+    def resize(self, width, height):
+        self.call("Emulation.setDeviceMetricsOverride",
+                  width=width, height=height, deviceScaleFactor=1, mobile=False)
 
     def close(self):
         self.session = {}
@@ -184,6 +187,21 @@ class RightButton(unittest.TestCase):
         self.point_at(*self.middle_of("[aria-label=Smoke]"))
         self.press("right")
         self.fly(0.5, expect_levers=["Scrub"])
+
+    def test_it_scrubs_and_opens_no_menu_wherever_it_is_pressed(self):
+        controls = [f"[aria-label={label}]" for label in ["Smoke", "Scrub", "Sound", "Pause"]]
+        for size in [(1280, 800), (800, 1000)]:
+            self.browser.resize(*size)
+            for part in [*controls, ".airspeed", ".count", ".crowd", ".news", "#clearing"]:
+                with self.subTest(size=size, part=part):
+                    self.point_at(*self.middle_of(part))
+                    self.press("right")
+                    try:
+                        self.fly(0.25, expect_levers=["Scrub"])
+                    finally:
+                        self.release("right")
+                    self.fly(0.25, expect_levers=[])
+                    self.assertTrue(self.browser.evaluate("menus.pop().defaultPrevented"))
 
 
 unittest.main()
