@@ -190,6 +190,7 @@ class RightButton(unittest.TestCase):
 
     def test_it_scrubs_and_opens_no_menu_wherever_it_is_pressed(self):
         controls = [f"[aria-label={label}]" for label in ["Smoke", "Scrub", "Sound", "Pause"]]
+        self.fly(0.25, expect_levers=[])  # The page's first frame only starts its clock.
         for size in [(1280, 800), (800, 1000)]:
             self.browser.resize(*size)
             for part in [*controls, ".airspeed", ".count", ".crowd", ".news", "#clearing"]:

@@ -4,7 +4,7 @@ import ./views/boards { Announcement, CountBoard, CrowdBoard }
 import ./views/cockpit { Cockpit, PauseDialog }
 import ./views/gazette { Gazette }
 import ./views/menu { Menu }
-import ./views/sky { Sky }
+import ./views/sky { Sky, scrub_from_anywhere }
 
 // A key that's let go in another window is never reported, and nobody is flying anyway.
 task pause_when_away {
@@ -31,6 +31,8 @@ view Page() {
     class="at-{game.phase.name} light"
     on.keydown={press_key(event)}
     on.keyup={input.release_key(event.code)}
+    on.pointerdown={scrub_from_anywhere(event)}
+    on.contextmenu={if game.phase == :flying { event.prevent_default() }}
   >
     <Sky/>
     if game.phase == :landed { <Gazette/> }

@@ -6,6 +6,7 @@ import ../input
 import ../rules/flight { Trail }
 import ../sound
 import ./menu { HowToFly }
+import ./sky { is_right_button }
 
 // This makes the cruising speed one that suits a biplane.
 const knots_per_speed = 0.5
@@ -37,11 +38,10 @@ view Lever(trail: Trail, label: Str, hint: Str) {
     tabindex="-1"
     aria-label={label}
     aria-pressed={game.flight.trail == trail}
-    on.pointerdown={input.hold_lever(trail)}
+    on.pointerdown={if not is_right_button(event) { input.hold_lever(trail) }}
     on.pointermove={}
     on.pointerup={input.release_lever(trail)}
     on.pointercancel={input.release_lever(trail)}
-    on.contextmenu.prevent={}
   >
     <strong>{label}</strong>
     <small class="with-mouse">{hint}</small>

@@ -46,6 +46,15 @@ fn follow_pointer(event: PointerEvent) {
   if not event.touch and not event.pen { input.set_mouse_trail(trail_from_buttons(event)) }
 }
 
+// The right button scrubs even over a panel. The sky takes that pointer, to hear when it's let go.
+pub fn scrub_from_anywhere(event: PointerEvent) {
+  if game.phase != :flying or not is_right_button(event) { return }
+  input.set_mouse_trail(:wash)
+  document.element("canvas#sky").set_pointer_capture(event.id)
+}
+
+pub fn is_right_button(event: PointerEvent) -> Bool { event.button == 2 and not event.pen }
+
 // A second button sends no pointerdown of its own, so this asks which buttons are down now.
 fn trail_from_buttons(event: PointerEvent) -> Trail {
   mouse = browser.event_of(event.handle)?.as<MouseEvent>() else return :clear
