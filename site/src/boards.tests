@@ -106,8 +106,8 @@ fn has_bar(tab: BrowserTab, board: Str, at: Int, percent: Int) -> Bool {
 }
 
 // How many of some pixels along the plane's first line have the dark ink of a cross.
-fn inked_pixels(tab: BrowserTab) -> Int {
-  (across, down) = on_screen(-320.0, -153.0)
+fn inked_pixels(tab: BrowserTab, from_x: F64 = -320.0) -> Int {
+  (across, down) = on_screen(from_x, -153.0)
   List
     .filled_by(10, step => tab.color_at(css("#sky"), across + F64(step) * 3.0, down))
     .count(color => color.r == 0x23 and color.b == 0x44)
@@ -119,6 +119,22 @@ test "smoke that's off the letter is crossed out" {
   tab.key_down("space")
   wait(1500ms)
   expect inked_pixels(tab) > 0
+}
+
+test "a lone stray puff is crossed out too" {
+  set_time_limit(2m)
+  tab = take_off()
+  wait(250ms)
+
+  // In one frame at this rate, the plane goes far enough for just one puff.
+  tab.set_frame_rate(12)
+  wait(250ms)
+  tab.key_down("space")
+  wait(84ms)
+  tab.key_up("space")
+  wait(1s)
+  expect tab.has_text(css("#reading"), "The crowd reads")
+  expect inked_pixels(tab, from_x: -272.0) > 0
 }
 
 test "flying back through smoke leaves it, unless Scrub is held" {
