@@ -14,6 +14,16 @@ pub fn runs_to_scrub(smoke: [Vector], letter: [Vector]) -> List<List<Vector>> {
   runs_of(smoke.filter(place => place.distance_to_nearest(letter) > stray_distance))
 }
 
+// The puffs of a run that get a cross.
+pub fn crosses_on(run: [Vector]) -> List<Vector> {
+  // No smoke that's to be scrubbed goes unmarked.
+  claim result.is_empty() == run.is_empty()
+
+  var crosses = List<Vector>()
+  for at in 1..run.size by 5 { crosses.push(run[at]) }
+  crosses
+}
+
 pub fn runs_to_write(smoke: [Vector], strokes: [List<Vector>]) -> List<List<Vector>> {
   strokes.flat_map(stroke => {
     runs_of(stroke.filter(dot => dot.distance_to_nearest(smoke) > written_distance))

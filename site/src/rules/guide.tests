@@ -15,3 +15,8 @@ test "to make a P into an R, write the leg and scrub nothing" {
 }
 
 expect runs_to_write([], strokes_of(:hen)) == strokes_of(:hen)
+
+test "scrubbing at each cross clears a stray line of any length" {
+  line = List.filled_by(each(1..=30), at => Vector(F64(at) * 7.0, 0.0))
+  expect line.all(puff => puff.distance_to_nearest(crosses_on(line)) <= 46.0)
+}

@@ -1,7 +1,7 @@
 // Marks that only the pilot sees: where to write, what to scrub, and where the plane is led.
 import browser
 import ../rules/flight { Flight }
-import ../rules/guide { runs_to_scrub, runs_to_write }
+import ../rules/guide { crosses_on, runs_to_scrub, runs_to_write }
 import ../rules/letters { dots_of, strokes_of }
 import ../rules/vector { Vector }
 import ../rules/writing_area { area_reach }
@@ -34,8 +34,7 @@ pub fn draw_letter_guide(pen: Pen, flight: Flight) {
 
 pub fn cross_out_strays(pen: Pen, flight: Flight) {
   for run in runs_to_scrub(flight.smoke.places(), dots_of(flight.leader())) {
-    for at in 1..run.size by 5 {
-      (x, y) = (run[at].x, run[at].y)
+    for Vector { x, y } in crosses_on(run) {
       disc(pen, ink, x, y, 8.5)
       line(pen, "#ffffff", 2.0, [(x - 3.2, y - 3.2), (x + 3.2, y + 3.2)])
       line(pen, "#ffffff", 2.0, [(x - 3.2, y + 3.2), (x + 3.2, y - 3.2)])
