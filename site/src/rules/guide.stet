@@ -20,7 +20,7 @@ pub fn crosses_on(run: [Vector]) -> List<Vector> {
   claim result.is_empty() == run.is_empty()
 
   var crosses = List<Vector>()
-  for at in 1..run.size by 5 { crosses.push(run[at]) }
+  for at in 0..run.size by 5 { crosses.push(run[at]) }
   crosses
 }
 
