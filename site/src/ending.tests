@@ -1,5 +1,5 @@
 import test_tabs { BrowserTab, becomes_true, css, wait }
-import ./browsing { numbers, point_to, take_off }
+import ./browsing { numbers, open_game, point_to, take_off }
 
 with test_tabs
 
@@ -79,4 +79,36 @@ test "an O written by mouse after the last box wins two rosettes, which outlast 
   expect tab.count(css(".earned")) == 0
   tab.click("Villages")
   expect tab.count(css(".earned")) == 2
+}
+
+fn take_off_with_reduced_motion() -> BrowserTab {
+  tab = open_game()
+  tab.resize(320, 568)  // A small sky is quicker to paint.
+  tab.set_reduced_motion(true)
+  tab.click(css(".village strong", text: "Bluster Head"))
+  tab.click("Take off")
+  tab
+}
+
+fn saved_picture(tab: BrowserTab) -> List<u8> {
+  earlier = tab.downloads().size
+  tab.click("Save a picture")
+  expect becomes_true(5s, () => tab.downloads().size == earlier + 1)
+  tab.downloads()[earlier].body
+}
+
+test "with reduced motion, the last picture doesn't keep smoke that was scrubbed" {
+  set_time_limit(10m)
+  (clean, scrubbed) = (take_off_with_reduced_motion(), take_off_with_reduced_motion())
+  wait(79500ms)
+  for tab in [clean, scrubbed] { tab.set_frame_rate(12) }
+  wait(250ms)
+  scrubbed.key_down("space")
+  wait(84ms)
+  for tab in [clean, scrubbed] { tab.key_down("x") }
+  wait(1s)
+
+  expect scrubbed.texts(css("h1")) == ["Village stares at empty sky"]
+  is_same = saved_picture(scrubbed) == saved_picture(clean)
+  expect is_same
 }
