@@ -97,16 +97,17 @@ fn saved_picture(tab: BrowserTab) -> List<u8> {
   tab.downloads()[earlier].body
 }
 
-test "with reduced motion, the last picture doesn't keep smoke that was scrubbed" {
+test "with reduced motion, the last picture is the same whenever the smoke was scrubbed" {
   set_time_limit(10m)
+  time_left = each(250ms, 500ms, 2s)
   (clean, scrubbed) = (take_off_with_reduced_motion(), take_off_with_reduced_motion())
-  wait(79500ms)
+  wait(79750ms - time_left)
   for tab in [clean, scrubbed] { tab.set_frame_rate(12) }
   wait(250ms)
   scrubbed.key_down("space")
   wait(84ms)
   for tab in [clean, scrubbed] { tab.key_down("x") }
-  wait(1s)
+  wait(time_left + 1s)
 
   expect scrubbed.texts(css("h1")) == ["Village stares at empty sky"]
   is_same = saved_picture(scrubbed) == saved_picture(clean)
