@@ -64,6 +64,7 @@ Every distance here is measured by one function, which is only tested. Indexes a
 - The writing area has room for each letter to drift until time is up, and the wash reaches all over it. It's in view on thirteen sizes of screen, at the first box, the last and the end.
 - Each village has the initials and the time in the table above, and can be won, by the autopilot that flies behind the menu.
 - The announcements, the paper's report, and remembering the rosettes.
+- With reduced motion, the menu and the last screen hold still, and the last keeps no scrubbed smoke.
 - The page: its keys, held or pressed, both mouse buttons and touch, pausing, the plane's marker, and what the boards and the canvas show. A page test can hold only the left button, so test/right_button.py drives Chromium for the right one.
 
 No test covers how the sound sounds.

@@ -11,6 +11,9 @@ import ./sound
 // The display behind the menu starts partway through, so that there's already a letter to see.
 const display_head_start = 9 * ticks_per_second
 
+// By this time, any scrubbed smoke has thinned away, and any balloons have finished rising.
+const settling_seconds = 10.0
+
 pub type Phase = menu | flying | paused | landed
 
 pub var phase = Phase.menu
@@ -73,6 +76,11 @@ pub fn advance(seconds: F64) {
     @spare_seconds -= tick_seconds
     if @phase == :menu { tick_display() } else { tick_flight() }
   }
+}
+
+// Skips to a moment of the last screen that's fit to be kept as a still picture.
+pub fn let_cheer_settle() {
+  if @phase == :landed and @seconds_cheered < settling_seconds { advance(settling_seconds) }
 }
 
 fn tick_flight() {

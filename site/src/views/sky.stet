@@ -10,9 +10,6 @@ import ../scene/picture { Art, Frame, paint }
 // A longer gap between frames counts as this long, so that a hiccup can't cost a letter.
 const longest_frame_ms = 250.0
 
-// By this time, any balloons have finished rising.
-const still_frame = Frame { seconds_cheered: 10.0 }
-
 pub view Sky() {
   <canvas
     id="sky"
@@ -63,7 +60,7 @@ fn trail_from_buttons(event: PointerEvent) -> Trail {
 }
 
 fn frame_at(seconds: F64) -> Frame {
-  if is_still() { return still_frame }
+  if is_still() { return Frame { seconds_cheered: game.seconds_cheered } }
   Frame {
     seconds,
     seconds_since_tick: game.spare_seconds,
@@ -85,6 +82,7 @@ fn animate(canvas: HTMLCanvasElement) {
   var last_frame = await Window.next_frame()
   loop {
     camera = measure_camera() else return
+    if is_still() { game.let_cheer_settle() }
     paint(pen, art, camera, game.flight, frame_at(last_frame / 1000.0))
     now = await Window.next_frame()
     seconds = min(now - last_frame, longest_frame_ms) / 1000.0
