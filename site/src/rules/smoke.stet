@@ -25,7 +25,13 @@ pub data Smoke {
   puffs_laid: Int = 0,
 }
 
-pub fn Smoke.places(self) -> List<Vector> { @puffs.map(puff => puff.position) }
+pub fn Smoke.places(self) -> List<Vector> {
+  // The crowd is shown every puff, whatever its color or age, and nothing else.
+  claim result.size == @puffs.size
+  claim every at, puff in @puffs { identical(result[at], puff.position) }
+
+  @puffs.map(puff => puff.position)
+}
 
 pub fn Smoke.write_to(edit self, place: Vector, color: Candidate) {
   claim identical(@puffs, old @puffs + old @puffs_up_to(place, color))
