@@ -8,6 +8,11 @@ It's written in Stet, whose pages are experimental. It has only been tried in Ch
     stet test --scripts   # the page tests need Chromium, and the script needs Python 3 too
     stet prove
 
+## Open questions for the owner
+
+- **Should a short stray stroke be able to change a plain letter?** It can today, since it stretches the box that the smoke is fitted by. On rough letters that are off the guide, a stray line of 15 puffs (0.7 s of smoke) misleads the crowd about one time in three. Running on past the end of a stroke by 10 puffs does so one time in twenty. The fit could leave out the outermost smoke, but then stray strokes would be less worth scrubbing.
+- **Should a guess earn a rosette?** True result and Town crier ask only that the crowd picks the leader, so a blob with a match of 1% can earn them by luck. They could ask for a least match, as Copperplate does.
+
 ## How to fly
 
 | | Steer | Smoke | Scrub |
@@ -41,13 +46,14 @@ Smoke and letter are on each other in full within 18, and that credit falls even
 These hold for every election and every way of flying. The claims are in site/src/rules. They start from the controls that a flight is given and end at its state, so they don't cover the keys, the mouse or what's drawn.
 
 - **The crowd cheers for the letter that best matches the remaining smoke,** whoever won, and a tie goes to the earlier name. It cheers for nobody only if no smoke is left. It reads the sky in the same way twice a second during the flight. The formula for a match, and the letters' shapes, are only tested.
-- **The crowd looks past nothing but dabs:** whole runs of at most 14 puffs, more than 62 from all the smoke that it reads. They're never more than a twentieth of the smoke, and cost each letter one point, down to none. The rest is matched with no puff added or repeated. That it does look past dabs when it can, outermost first, is only tested.
+- **The crowd looks past nothing but dabs.** It's shown every puff, and leaves out only whole runs of at most 14 puffs, more than 62 from all the smoke that it reads. They're never more than a twentieth of the smoke, and cost each letter one point, down to none. The rest is matched with no puff added or repeated. That it does look past dabs when it can, outermost first, is only tested.
 - **The running tally always equals the boxes opened so far.** There are five, 15 seconds apart, and no flight ends with one still shut.
 - **The lead is never tied, and changes at least twice.** The leader has more votes than anyone else.
 - **The last box arrives with exactly the village's stated time left,** on the game's own clock, which reaches zero only when time is up. That this clock keeps real time is only tested, and it runs slow below four frames a second.
 - **Smoke appears only while Smoke is held,** in the leader's color. Some is laid whenever the plane's tail is 7 or more from the end of the stroke, and letting go ends the stroke. Just where the puffs go, and how many there are, is only tested.
 - **Scrub removes every puff within 46 of the plane,** and no other.
 - **All the smoke is in the writing area, and a puff that's there stays until you scrub it or the wind blows it out.** The area's edges are as given above. Only the wind moves a puff, but how it does so is only tested.
+- Each run of smoke that the guide finds to be stray is given a cross. Finding those runs, and drawing the crosses, is only tested.
 - Once time is up, nothing changes the smoke or the cheer.
 - **The plane stays in the sky:** less than 520 to each side of the guide's middle, 420 above and 440 below. That's so because its place is checked on every tick, and held inside those limits. That it turns back by itself, and is hardly ever held, is only tested. The very fastest dives do skim the bottom.
 - A finished flight earns one rosette just when the winner is cheered, another if that's with a match of 80% or more, and another just when the crowd was reading the leader as three or more boxes came.
