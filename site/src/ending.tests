@@ -38,6 +38,42 @@ test "with no smoke, nobody is cheered" {
   expect tab.is_visible("Take off")
 }
 
+// Each click on a village draws another election, and they come in the same order on every run.
+fn write_a_straight_line(elections_skipped: Int) -> BrowserTab {
+  tab = open_game()
+  for _ in 0..=elections_skipped { tab.click(css(".village strong", text: "Little Puddle")) }
+  tab.click("Take off")
+  tab.key_down("space")
+  wait(6s)
+  tab.key_up("space")
+  tab.resize(320, 568)  // A small sky is quicker to paint.
+  wait(85s)
+  tab.resize(1280, 800)
+  expect numbers(tab, ".percent") == [6, 6, 9, 3]
+  tab
+}
+
+test "a lucky guess is cheered, but earns no rosette and no next village" {
+  set_time_limit(5m)
+  tab = write_a_straight_line(12)
+  expect tab.texts(css(".ahead .name")) == ["Goose"]
+  expect tab.texts(css("h1, #reading")) == ["Lucky guess for Goose", "The crowd guesses G."]
+  expect tab.has_text(css("#story"), "Its match was 9%, and 40% was needed.")
+  expect tab.count(css(".earned")) == 0 and not tab.is_visible("Next village")
+
+  wait(5s)
+  expect tab.color_at(css("#sky"), 898.0, 597.0).g == 0xf0  // This is Goose's balloon.
+  tab.click("Villages")
+  expect tab.count(css(".earned")) == 0
+}
+
+test "a wrong guess is still a mistake" {
+  set_time_limit(5m)
+  tab = write_a_straight_line(13)
+  expect tab.texts(css("h1, #reading"))
+    == ["Goose cheered by mistake", "The crowd guesses G, not C."]
+}
+
 // Leads the plane round from the top, an hour of the clock face at a time, and slower on the climb.
 fn write_an_o(tab: BrowserTab) {
   point_to(tab, 250.0, -220.0)
@@ -62,6 +98,7 @@ test "an O written by mouse after the last box wins two rosettes, which outlast 
   write_an_o(tab)
   wait(14s)
   expect tab.texts(css("h1")) == ["Three cheers for Owl!"]
+  expect tab.texts(css("#reading")) == ["The crowd reads O. Right!"]
   expect tab.texts(css(".earned + span strong")) == ["True result", "Copperplate"]
 
   tab.click("Save a picture")

@@ -94,3 +94,30 @@ test "puffs are laid just behind the plane, one for each 7 that it flies with Sm
     expect -7.0 < flown - 7.0 * F64(flight.smoke.puffs_laid - laid_before) < 13.0
   }
 }
+
+// A flight with no steering, and with Smoke held for the first six seconds.
+pub fn straight_line(village: Village, seed: Int, seconds: Int = 90) -> Flight {
+  var flight = Flight(village, seed)
+  while not flight.is_over() and flight.count.ticks_flown < seconds * 60 {
+    flight.tick(Controls { trail: if flight.count.ticks_flown < 6 * 60 { :smoke } else { :clear } })
+  }
+
+  flight
+}
+
+test "in Upper Bramble, a straight line is a guess at every box, even when it's the leader's" {
+  matches = [15, 30, 45, 60].map(
+    seconds => straight_line(:bramble, 1, seconds: seconds).reading.matches.max() else 0
+  )
+  expect matches == [29, 26, 23, 21]
+  expect straight_line(:bramble, 1).bulletins == [false, false, false, false]
+}
+
+test "a box counts at exactly 40%, and not at 31% with the same leader" {
+  (second, third) =
+    (straight_line(:bluster, 1, seconds: 15), straight_line(:bluster, 1, seconds: 30))
+  expect Flight(:bluster, 1).leader() == :hen and second.leader() == :hen
+  expect second.crowds_pick() == :hen and second.reading.matches[0] == 40
+  expect third.crowds_pick() == :hen and third.reading.matches[0] == 31
+  expect third.bulletins == [true, false]
+}

@@ -1,5 +1,5 @@
 import ./autopilot { flown }
-import ./flight { Controls }
+import ./flight { Controls, straight_line }
 
 // In this election, the leaders have 34, 72, 96, 119 and 143 votes: Owl twice, Unicorn, Goose
 // twice.
@@ -29,4 +29,18 @@ test "the paper names the real winner, and whoever was cheered" {
   mistaken = report(flown(:puddle, 2, piloted_seconds: 29))
   expect mistaken.headline == "Owl cheered by mistake"
   expect mistaken.story.starts_with("Goose won with 143 votes, but the crowd read the smoke as O.")
+}
+
+test "a winner who's cheered on a guess is lucky, and a loser is still a mistake" {
+  expect report(straight_line(:puddle, 2)) == Report {
+    headline: "Lucky guess for Goose",
+    story: "Goose won with 143 votes, but the crowd only guessed the G. Its match was 9%, and 40% was needed.",
+  }
+
+  expect report(straight_line(:puddle, 0)).headline == "Goose cheered by mistake"
+}
+
+test "three cheers need a match of 40%" {
+  expect report(flown(:bluster, 11, piloted_seconds: 42)).headline.starts_with("Three cheers")
+  expect report(flown(:bluster, 11, piloted_seconds: 43)).headline.starts_with("Lucky guess")
 }
