@@ -67,6 +67,11 @@ pub fn Flight.crowds_pick(self) -> Mascot? {
   @mascot(try @reading.pick)
 }
 
+// Whether the smoke matches none of the village's initials by as much as 40%.
+pub spec fn Flight.is_illegible(self) -> Bool {
+  every mascot in mascots_of(@village) { likeness(@smoke.places(), dots_of(mascot)) < 40 }
+}
+
 // The pilot is never told to write a name that's only level with another on the board.
 pub proof fn leader_is_clear(flight: Flight, rival: Candidate) {
   claim rival == flight.count.leader()
@@ -116,12 +121,20 @@ pub fn Flight.tick(edit self, controls: Controls) {
     is_fair(@reading, @smoke.places(), @village)
   }
 
-  // As each box comes, a bulletin says whether the crowd is reading whoever led until then.
+  // As each box comes, a bulletin says whether the crowd picks whoever led until then, at 40% or
+  // more.
   claim if @count.opened == old @count.opened {
     @bulletins == old @bulletins
   } else {
+    leader = old @count.leader()
     is_fair(@reading, @smoke.places(), @village)
-      and @bulletins == old @bulletins + [@reading.pick == old @count.leader()]
+      and @bulletins
+        == old @bulletins + [@reading.pick == leader and @reading.matches[leader] >= 40]
+  }
+
+  // Smoke that's like no letter never brings the pilot nearer to Town crier.
+  claim if @is_illegible() {
+    @bulletins.count(was_right => was_right) == (old @bulletins).count(was_right => was_right)
   }
 
   // Once time is up, no more flying can change the smoke or the cheer.

@@ -22,12 +22,12 @@ pub fn Rosette.goal(self) -> Text {
 
 pub fn Rosette.is_earned(self, flight: Flight) -> Bool {
   spec is_winner_cheered = flight.crowds_pick() == flight.leader()
+  spec winners_match = likeness(flight.smoke.places(), dots_of(flight.leader()))
   claim if flight.is_over() {
     result == match self {
-      :true_result => is_winner_cheered
+      :true_result => is_winner_cheered and winners_match >= 40
       :town_crier => flight.bulletins.count(was_right => was_right) >= 3
-      :copperplate =>
-        is_winner_cheered and likeness(flight.smoke.places(), dots_of(flight.leader())) >= 80
+      :copperplate => is_winner_cheered and winners_match >= 80
     }
   }
 
@@ -40,5 +40,10 @@ pub fn Rosette.is_earned(self, flight: Flight) -> Bool {
 }
 
 pub fn earned_by(flight: Flight) -> List<Rosette> {
+  // Smoke that's like no letter earns nothing at the end. Town crier was settled at the boxes.
+  claim if flight.is_over() and flight.is_illegible() {
+    every rosette in result { rosette == :town_crier }
+  }
+
   Rosette.all.filter(rosette => rosette.is_earned(flight))
 }
