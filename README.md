@@ -8,11 +8,6 @@ It's written in Stet, whose pages are experimental. It has only been tried in Ch
     stet test --scripts   # the page tests need Chromium, and the script needs Python 3 too
     stet prove
 
-## Open questions for the owner
-
-- **Should a short stray stroke be able to change a plain letter?** It can today, since it stretches the box that the smoke is fitted by. On rough letters that are off the guide, a stray line of 15 puffs (0.7 s of smoke) misleads the crowd about one time in three. Running on past the end of a stroke by 10 puffs does so one time in twenty. The fit could leave out the outermost smoke, but then stray strokes would be less worth scrubbing.
-- **Should a guess earn a rosette?** True result and Town crier ask only that the crowd picks the leader, so a blob with a match of 1% can earn them by luck. They could ask for a least match, as Copperplate does.
-
 ## How to fly
 
 | | Steer | Smoke | Scrub |
@@ -31,7 +26,15 @@ Smoke stays only in the **writing area**, which is the same on every screen. Whe
 | Upper Bramble | F, P, R, B | Fresh breeze | 25 s |
 | Bluster Head | H, N, M, K | Half a gale | 20 s |
 
-A flight can earn three rosettes, and the browser remembers your best in each village.
+The crowd cheers for its best match however poor that is, but a pick with a match under 40% is a **guess**, and a guess earns nothing. The board and the paper say when it's guessing. A flight can earn three rosettes, and the browser remembers your best in each village.
+
+| Rosette | Goal |
+|-|-|
+| True result | The winner is cheered with a match of 40% or more |
+| Town crier | The crowd picks the leader at 40% or more, just before three or more of the boxes. It's kept even if the flight ends on a guess |
+| Copperplate | The winner is cheered with a match of 80% or more |
+
+The last screen offers Next village only with True result, but any village can be chosen from the menu.
 
 ## How the crowd reads
 
@@ -39,7 +42,9 @@ A letter's match is the share of it that has smoke on it, times the share of the
 
 Smoke and letter are on each other in full within 18, and that credit falls evenly to none at 62. Only the latest puff in each square of 14 counts, so going over a stroke again adds little. Fitting moves the smoke and stretches it, across and down, to fill the letter's box, but enlarges it no more than a letter of 45% of the size needs. It's tried twice: once so that all the smoke fills the box, and once so that just the strokes do, which keeps a speck that sticks out from squashing the letter. Either way, all the smoke is matched.
 
-**The crowd looks past dabs, up to a twentieth of the smoke.** A run is puffs that were laid one after another, each within 25 of the one before, and a dab is a run of at most 14. A longer run is a stroke. To be looked past, a dab or a clump of them has to be more than 62 from the rest of the smoke, where a letter is 440 tall and puffs are laid 7 apart. The letters are matched without the dabs, and then each loses one point. If there are too many dabs, the outermost are left out first. The rest, and any nearer ones, are matched like other smoke. A stray stroke can still mislead the crowd. A scrap of the letter itself is a dab too, if it has been cut off that far.
+**The crowd looks past dabs, up to a twentieth of the smoke.** A run is puffs that were laid one after another, each within 25 of the one before, and a dab is a run of at most 14. A longer run is a stroke. To be looked past, a dab or a clump of them has to be more than 62 from the rest of the smoke, where a letter is 440 tall and puffs are laid 7 apart. The letters are matched without the dabs, and then each loses one point. If there are too many dabs, the outermost are left out first. The rest, and any nearer ones, are matched like other smoke. A scrap of the letter itself is a dab too, if it has been cut off that far.
+
+**A stray stroke can mislead the crowd,** since it stretches the box that the smoke is fitted by, and scrubbing it is the game. On rough letters that are off the guide, a stray line of 15 puffs (0.7 s of smoke) does so about one time in three. Running on past the end of a stroke by 10 puffs does so one time in twenty.
 
 ## What's proved
 
@@ -56,7 +61,7 @@ These hold for every election and every way of flying. The claims are in site/sr
 - Each run of smoke that the guide finds to be stray is given a cross. Finding those runs, and drawing the crosses, is only tested.
 - Once time is up, nothing changes the smoke or the cheer.
 - **The plane stays in the sky:** less than 520 to each side of the guide's middle, 420 above and 440 below. That's so because its place is checked on every tick, and held inside those limits. That it turns back by itself, and is hardly ever held, is only tested. The very fastest dives do skim the bottom.
-- A finished flight earns one rosette just when the winner is cheered, another if that's with a match of 80% or more, and another just when the crowd was reading the leader as three or more boxes came.
+- **No guess counts toward a rosette.** A finished flight earns each one just when it meets the goal in the table above. What the board and the paper say of a guess, and when Next village is offered, are only tested.
 
 Every distance here is measured by one function, which is only tested. Indexes and sums that the compiler can't prove safe are checked at run time. The proofs say nothing of a flight that fails such a check or hangs, and that none does is only tested.
 

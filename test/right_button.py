@@ -153,7 +153,7 @@ class RightButton(unittest.TestCase):
         self.fly(0.5, expect_levers=["Smoke"])
         self.release("left")
         self.fly(5, expect_levers=[])
-        self.assertIn("The crowd reads", self.reading())
+        self.assertIn("The crowd guesses", self.reading())
 
         self.press("right")
         self.fly(5, expect_levers=["Scrub"])

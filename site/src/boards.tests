@@ -55,7 +55,7 @@ test "a pause stops the clock, and starting again resets it and clears the sky" 
   wait(3s)
   tab.click("Fly on")
   expect tab.texts(css("#clock")) == ["88 s"]
-  expect tab.has_text(css("#reading"), "The crowd reads")
+  expect tab.has_text(css("#reading"), "The crowd guesses")
   tab.click("Pause")
   tab.click("Start again")
   expect tab.texts(css("#clock, #reading")) == ["90 s", "The crowd sees an empty sky."]
@@ -133,7 +133,7 @@ test "a lone stray puff is crossed out too" {
   wait(84ms)
   tab.key_up("space")
   wait(1s)
-  expect tab.has_text(css("#reading"), "The crowd reads")
+  expect tab.has_text(css("#reading"), "The crowd guesses")
   expect inked_pixels(tab, from_x: -272.0) > 0
 }
 
@@ -145,7 +145,7 @@ test "flying back through smoke leaves it, unless Scrub is held" {
   wait(1s)
   tab.key_up("space")
   wait(2s)
-  expect is_smoky(tab, -312.0, -162.0) and tab.has_text(css("#reading"), "The crowd reads")
+  expect is_smoky(tab, -312.0, -162.0) and tab.has_text(css("#reading"), "The crowd guesses")
 
   tab.key_down("x")
   wait(3500ms)

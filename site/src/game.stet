@@ -94,7 +94,7 @@ fn land() {
   @phase = :landed
   @seconds_cheered = 0.0
   logbook.record(@flight.village, earned_by(@flight).size)
-  if @flight.crowds_pick() is not none { sound.strike_up_band(@flight.is_read_right()) }
+  if @flight.crowds_pick() is some(pick) { sound.strike_up_band(pick == @flight.leader()) }
 }
 
 fn tick_display() {

@@ -26,7 +26,7 @@ pub type Flight {
   pub readonly trail: Trail = :clear,
   pub readonly smoke: Smoke = Smoke {},
   pub readonly reading: Reading = Reading {},
-  // For each box but the latest, whether the crowd was reading its leader when the next one came.
+  // For each box but the latest, whether the crowd made out its leader when the next one came.
   pub readonly bulletins: List<Bool> = [],
 }
   claim @count.final_seconds == @village.final_seconds
@@ -49,7 +49,7 @@ pub fn Flight.new(village: Village, seed: Int) -> Flight {
 
 pub fn Flight.mascot(self, candidate: Candidate) -> Mascot { mascots_of(@village)[candidate] }
 pub fn Flight.leader(self) -> Mascot { @mascot(@count.leader()) }
-pub fn Flight.is_read_right(self) -> Bool { @reading.pick == @count.leader() }
+pub fn Flight.is_read_right(self) -> Bool { @reading.makes_out(@count.leader()) }
 pub fn Flight.is_over(self) -> Bool { @count.is_over() }
 
 pub fn Flight.crowds_pick(self) -> Mascot? {
@@ -162,7 +162,7 @@ pub fn Flight.tick(edit self, controls: Controls) {
     @reading = read_sky(@smoke.places(), @village)
   }
 
-  if has_new_box { @bulletins.push(@reading.pick == leader_before) }
+  if has_new_box { @bulletins.push(@reading.makes_out(leader_before)) }
 }
 
 fn leave_trail(edit smoke: Smoke, plane: Plane, trail: Trail, color: Candidate) {

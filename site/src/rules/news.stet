@@ -1,6 +1,7 @@
 // What the village has to say about a flight.
 import ./ballot { Candidate, candidate_count, highest }
 import ./count { Count, box_count }
+import ./crowd { legible_match }
 import ./flight { Flight }
 
 // The announcement that came with the latest box.
@@ -35,9 +36,13 @@ pub fn report(flight: Flight) -> Report {
       headline: "Village stares at empty sky",
       story: "{outcome}, but there was no smoke to read, and everyone went home to tea.",
     }
-    some(pick) if pick == winner => Report {
+    some(_) if flight.is_read_right() => Report {
       headline: "Three cheers for {winner.title}!",
       story: "{outcome}, and the crowd read the {winner.initial} in the sky.",
+    }
+    some(pick) if pick == winner => Report {
+      headline: "Lucky guess for {winner.title}",
+      story: "{outcome}, but the crowd only guessed the {winner.initial}. Its match was {flight.reading.matches[flight.count.leader()]}%, and {legible_match}% was needed.",
     }
     some(pick) => Report {
       headline: "{pick.title} cheered by mistake",

@@ -1,4 +1,5 @@
 // The three rosettes that a pilot can earn in each village.
+import ./crowd { legible_match }
 import ./flight { Flight }
 import ./letters { dots_of }
 import ./likeness { likeness }
@@ -14,8 +15,8 @@ pub table Rosette | title: Str {
 
 pub fn Rosette.goal(self) -> Text {
   match self {
-    :true_result => "The crowd cheers for the real winner."
-    :town_crier => "The crowd reads the leader just before {bulletins_needed} or more of the boxes."
+    :true_result => "The winner is cheered with a match of {legible_match}% or more."
+    :town_crier => "The crowd picks the leader at {legible_match}% or more, just before {bulletins_needed} or more of the boxes."
     :copperplate => "The winner is cheered with a match of {match_needed}% or more."
   }
 }

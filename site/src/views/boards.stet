@@ -47,6 +47,7 @@ view Tally() {
 
 pub view CrowdBoard() {
   live seconds_left = game.flight.count.seconds_left()
+  live verb = if game.flight.reading.is_guess() { "guesses" } else { "reads" }
 
   <section class="board crowd paper" aria-label="The clock and the crowd">
     <header>
@@ -59,11 +60,14 @@ pub view CrowdBoard() {
     <p class="note" id="reading">
       match game.flight.crowds_pick() {
         none => "The crowd sees an empty sky."
-        some(pick) if pick == game.flight.leader() => <strong class="success">
+        some(pick) if game.flight.is_read_right() => <strong class="success">
           "The crowd reads {pick.initial}. Right!"
         </strong>
+        some(pick) if pick == game.flight.leader() => <strong>
+          "The crowd guesses {pick.initial}."
+        </strong>
         some(pick) => <strong class="danger">
-          "The crowd reads {pick.initial}, not {game.flight.leader().initial}."
+          "The crowd {@verb} {pick.initial}, not {game.flight.leader().initial}."
         </strong>
       }
     </p>
