@@ -1,5 +1,10 @@
 // Steps and questions that the page tests share.
-import test_tabs { BrowserTab, css, open_tab }
+import test_tabs { BoundingBox, BrowserTab, css, open_tab }
+
+pub const screens = [
+  (390, 800), (800, 390), (1024, 768), (1280, 800), (320, 568), (360, 600), (390, 664),
+  (568, 320), (667, 280), (768, 1024), (700, 700), (800, 790), (1920, 1080),
+]
 
 // Every frame has to be painted, so tests fly at the lowest rate that keeps true time.
 pub fn open_game() -> BrowserTab {
@@ -37,4 +42,9 @@ pub fn numbers(tab: BrowserTab, selector: Str) -> List<Int> {
   tab.texts(css(selector)).map(text => {
     text.replace("%", "").to_int() else panic("that isn't a number")
   })
+}
+
+pub fn is_within(inner: BoundingBox, outer: BoundingBox) -> Bool {
+  is_between_sides = outer.x <= inner.x and inner.x + inner.width <= outer.x + outer.width
+  is_between_sides and outer.y <= inner.y and inner.y + inner.height <= outer.y + outer.height
 }

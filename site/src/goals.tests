@@ -1,5 +1,6 @@
 // The pilot can always find out what the rosettes ask for.
-import test_tabs { BrowserTab, css, open_blank_tab, wait }
+import test_tabs { BoundingBox, BrowserTab, css, open_blank_tab, wait }
+import ./browsing { is_within, screens }
 
 with test_tabs
 
@@ -20,4 +21,41 @@ test "on a phone, a finger can bring up the goals on the last screen" {
   wait(91s)
   if tab.is_visible("Goals") { tab.tap("Goals") }
   for goal in goals { expect tab.is_visible(goal) }
+}
+
+fn expect_goals_within_reach(tab: BrowserTab) {
+  for (width, height) in screens {
+    tab.resize(width, height)
+    screen = BoundingBox { x: 0.0, y: 0.0, width: F64(width), height: F64(height) }
+    has_button = tab.is_visible("Goals")
+    if has_button {
+      expect is_within(tab.bounding_box("Goals"), screen)
+      tab.tap("Goals")
+    }
+
+    for goal in goals {
+      expect tab.is_visible(goal) and is_within(tab.bounding_box(css("*", text: goal)), screen)
+    }
+
+    if has_button { tab.tap("Goals") }
+  }
+}
+
+test "on every screen, the goals are at most a tap away on the menu, in a pause and at the end" {
+  set_time_limit(10m)
+  tab = open_blank_tab()
+  tab.add_touch_screen()
+  tab.visit("/")
+  tab.set_frame_rate(4)
+  expect_goals_within_reach(tab)
+
+  tab.tap("Take off")
+  tab.tap("Pause")
+  expect_goals_within_reach(tab)
+
+  tab.tap("Fly on")
+  tab.resize(320, 568)  // A small sky is quicker to paint.
+  wait(91s)
+  expect tab.is_visible("Fly again")
+  expect_goals_within_reach(tab)
 }

@@ -1,7 +1,7 @@
 // The pilot can see all the smoke that the crowd reads, and where the plane is.
 import page { Rect }
 import test_tabs { BoundingBox, BrowserTab, css, open_blank_tab, wait }
-import ./browsing { numbers, take_off }
+import ./browsing { is_within, numbers, screens, take_off }
 import ./rules/vector { Vector }
 import ./rules/writing_area { area_reach }
 import ./scene/camera { Camera }
@@ -66,11 +66,6 @@ test "the marker shows while the plane is behind a board, and not where there's 
   expect has_red_near(tab, area.x + area.width * 0.94, area.y + area.height * 0.3, 12) == is_marked
 }
 
-const screens = [
-  (390, 800), (800, 390), (1024, 768), (1280, 800), (320, 568), (360, 600), (390, 664),
-  (568, 320), (667, 280), (768, 1024), (700, 700), (800, 790), (1920, 1080),
-]
-
 // Where the writing area is in the window. During a flight, its outline has to agree.
 fn area_on_screen(tab: BrowserTab) -> BoundingBox {
   (sky, room) = (tab.bounding_box(css("#sky")), tab.bounding_box(css("#clearing")))
@@ -104,11 +99,6 @@ fn expect_area_in_view(tab: BrowserTab, width: Int, height: Int, panel_count: In
   panels = tab.bounding_boxes(css(".board, .news, .cockpit > *, .gazette"))
   expect panels.size == panel_count
   expect panels.filter(panel => panel.overlaps(area) or not is_within(panel, screen)) == []
-}
-
-fn is_within(inner: BoundingBox, outer: BoundingBox) -> Bool {
-  is_between_sides = outer.x <= inner.x and inner.x + inner.width <= outer.x + outer.width
-  is_between_sides and outer.y <= inner.y and inner.y + inner.height <= outer.y + outer.height
 }
 
 test "on every screen, all of the writing area is in view at the first box, the last and the end" {
