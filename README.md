@@ -34,7 +34,7 @@ The crowd cheers for its best match however poor that is, but a pick with a matc
 | Town crier | The crowd picks the leader at 40% or more, just before three or more of the boxes. It's kept even if the flight ends on a guess |
 | Copperplate | The winner is cheered with a match of 80% or more |
 
-The last screen offers Next village only with True result, but any village can be chosen from the menu.
+On every screen, a Goals button on the menu, in a pause and at the end brings these up. The last screen offers Next village only with True result, but any village can be chosen from the menu.
 
 ## How the crowd reads
 
@@ -74,7 +74,7 @@ Every distance here is measured by one function, which is only tested. Indexes a
 - Puffs are laid just behind the plane, 7 apart. Wind carries old lines downwind and bends them, and spares new ones.
 - The writing area has room for each letter to drift until time is up, and the wash reaches all over it. It's in view on thirteen sizes of screen, at the first box, the last and the end.
 - Each village has the initials and the time in the table above, and can be won, by the autopilot that flies behind the menu.
-- The announcements, the paper's report, and remembering the rosettes.
+- The announcements, the paper's report, and remembering the rosettes. Their goals are a tap away on the same thirteen screens.
 - With reduced motion, the menu and the last screen hold still, and the last keeps no scrubbed smoke.
 - The page: its keys, held or pressed, both mouse buttons and touch, pausing, the plane's marker, and what the boards and the canvas show. A page test can hold only the left button, so test/right_button.py drives Chromium for the right one.
 
@@ -84,8 +84,9 @@ No test covers how the sound sounds.
 
 In site/src, rules/ has the game, with no vars or views. scene/ paints the canvas, views/ has the markup, and game.stet and input.stet have the state.
 
-The page uses Stet's look, icons and dialog. It leaves out three other parts:
+The page uses Stet's look, icons, dialog and popover. It leaves out four other parts:
 
+- widgets/tooltips needs a pointer that rests or the keyboard's focus, and the goals have to be found by touch.
 - widgets/shortcuts runs a command for a press, and these keys are held.
 - widgets/toasts go away by themselves, and an announcement has to stay until the next box.
 - extra/data_table is for rows to sort and filter, and the boards are bar charts in a fixed order.

@@ -1,10 +1,10 @@
 // The pilot can always find out what the rosettes ask for.
 import test_tabs { BoundingBox, BrowserTab, css, open_blank_tab, wait }
-import ./browsing { is_within, screens }
+import ./browsing { is_within, screens, take_off }
 
 with test_tabs
 
-const goals = [
+const goals: List<Text> = [
   "The winner is cheered with a match of 40% or more.",
   "The crowd picks the leader at 40% or more, just before 3 or more of the boxes.",
   "The winner is cheered with a match of 80% or more.",
@@ -19,29 +19,25 @@ test "on a phone, a finger can bring up the goals on the last screen" {
   tab.set_frame_rate(4)
   tab.tap("Take off")
   wait(91s)
-  if tab.is_visible("Goals") { tab.tap("Goals") }
-  for goal in goals { expect tab.is_visible(goal) }
+  tab.tap("Goals")
+  expect tab.texts(css("dt")) == ["True result", "Town crier", "Copperplate"]
+  expect tab.texts(css("dd")) == goals
 }
 
 fn expect_goals_within_reach(tab: BrowserTab) {
   for (width, height) in screens {
     tab.resize(width, height)
     screen = BoundingBox { x: 0.0, y: 0.0, width: F64(width), height: F64(height) }
-    has_button = tab.is_visible("Goals")
-    if has_button {
-      expect is_within(tab.bounding_box("Goals"), screen)
-      tab.tap("Goals")
-    }
-
-    for goal in goals {
-      expect tab.is_visible(goal) and is_within(tab.bounding_box(css("*", text: goal)), screen)
-    }
-
-    if has_button { tab.tap("Goals") }
+    expect is_within(tab.bounding_box("Goals"), screen)
+    tab.tap("Goals")
+    expect tab.texts(css(".goals-panel dd")) == goals
+    expect tab.bounding_boxes(css(".goals-panel dd")).all(goal => is_within(goal, screen))
+    tab.tap("Goals")
+    expect not tab.is_visible(css(".goals-panel"))
   }
 }
 
-test "on every screen, the goals are at most a tap away on the menu, in a pause and at the end" {
+test "on every screen, the goals are a tap away on the menu, in a pause and at the end" {
   set_time_limit(10m)
   tab = open_blank_tab()
   tab.add_touch_screen()
@@ -58,4 +54,16 @@ test "on every screen, the goals are at most a tap away on the menu, in a pause 
   wait(91s)
   expect tab.is_visible("Fly again")
   expect_goals_within_reach(tab)
+}
+
+test "in a pause, a held Enter opens the goals, and a held Escape closes nothing else" {
+  tab = take_off()
+  tab.click("Pause")
+  tab.focus("Goals")
+  for (key, are_shown) in [("enter", true), ("escape", false)] {
+    tab.key_down(key)
+    tab.key_repeat(key)
+    tab.key_up(key)
+    expect tab.is_visible(goals[0]) == are_shown and tab.is_visible("Fly on")
+  }
 }

@@ -5,6 +5,7 @@ import ../game
 import ../input
 import ../rules/flight { Trail }
 import ../sound
+import ./goals { Goals }
 import ./menu { HowToFly }
 import ./sky { is_right_button }
 
@@ -62,6 +63,7 @@ pub view PauseDialog() {
       <button class="primary" autofocus on.click={game.resume()}>"Fly on"</button>
       <button on.click={game.take_off(game.flight.village)}>"Start again"</button>
       <button on.click={game.show_menu(game.flight.village)}>"Villages"</button>
+      <Goals/>
     </div>
   </Dialog>
 }

@@ -26,18 +26,19 @@ h1 { font-size: 2.2em; line-height: 1.05; text-align: center; outline: none }
   box-shadow: 0 0.8em 0 1.1em var(--paper);
 }
 
-.choices button { flex: 1 1 auto }
+.choices > :global(button) { flex: 1 1 auto; padding-inline: 0.4em }
 
 @media (max-aspect-ratio: 1), (max-height: 420px) {
   .gazette { gap: 0.5em }
   h1 { font-size: 1.8em }
 }
 
-@media (max-aspect-ratio: 1), (max-height: 420px) and (max-width: 740px) {
+/* Where there's no room for the goals, they're left to the Goals button. */
+@media (max-aspect-ratio: 1), (max-height: 360px), (max-height: 420px) and (max-width: 740px) {
   .rosettes { grid-auto-flow: column }
   .rosettes small { display: none }
 }
 
-@media (orientation: landscape) and (max-height: 420px) and (max-width: 740px) {
+@media (orientation: landscape) and ((max-height: 360px) or ((max-height: 420px) and (max-width: 740px))) {
   .rosettes li { flex-direction: column; gap: 0.1em; font-size: 0.85em; text-align: center }
 }

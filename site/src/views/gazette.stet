@@ -5,6 +5,7 @@ import ../game
 import ../rules/news { report }
 import ../rules/rosettes { Rosette }
 import ../rules/villages { Village }
+import ./goals { Goals }
 
 pub view Gazette() {
   live village = game.flight.village
@@ -27,6 +28,7 @@ pub view Gazette() {
       } else {
         <button on.click={game.show_menu(@village)}>"Villages"</button>
       }
+      <Goals/>
       <button on.click={await save_picture(@village)}>
         <Icon name={icons.camera}/>"Save a picture"
       </button>

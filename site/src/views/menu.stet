@@ -4,6 +4,7 @@ import ../game
 import ../logbook
 import ../rules/rosettes { Rosette }
 import ../rules/villages { Village, mascots_of }
+import ./goals { Goals }
 import ./portrait { Portrait }
 
 pub view Menu() {
@@ -32,7 +33,10 @@ pub view Menu() {
         <strong>"{@village.final_seconds} seconds"</strong>
         " of flying left."
       </p>
-      <button class="primary" autofocus on.click={game.take_off(@village)}>"Take off"</button>
+      <div class="choices">
+        <button class="primary" autofocus on.click={game.take_off(@village)}>"Take off"</button>
+        <Goals/>
+      </div>
     </div>
   </section>
 }
