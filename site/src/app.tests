@@ -1,9 +1,7 @@
 import test_tabs { BrowserTab, css, wait }
-import ./browsing { is_smoky, numbers, open_game, point_to, take_off }
+import ./browsing { is_on, is_smoky, numbers, open_game, point_to, take_off }
 
 with test_tabs
-
-fn is_on(tab: BrowserTab, lever: Str) -> Bool { tab.attribute(lever, "aria-pressed") == "true" }
 
 test "there's blue sky above and green grass below" {
   tab = open_game()

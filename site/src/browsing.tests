@@ -20,6 +20,8 @@ pub fn take_off(village: Str = "Little Puddle") -> BrowserTab {
   tab
 }
 
+pub fn is_on(tab: BrowserTab, lever: Str) -> Bool { tab.attribute(lever, "aria-pressed") == "true" }
+
 // Where a place in the scene is, in a window of 1280 by 800.
 pub fn on_screen(x: F64, y: F64) -> (F64, F64) { (640.0 + x / 1.2, (y + 370.0) / 1.2) }
 
