@@ -1,5 +1,7 @@
 // Steps and questions that the page tests share.
+import page { Rect }
 import test_tabs { BoundingBox, BrowserTab, css, open_tab }
+import ./scene/camera { Camera }
 
 pub const screens = [
   (390, 800), (800, 390), (1024, 768), (1280, 800), (320, 568), (360, 600), (390, 664),
@@ -24,6 +26,12 @@ pub fn is_on(tab: BrowserTab, lever: Str) -> Bool { tab.attribute(lever, "aria-p
 
 // Where a place in the scene is, in a window of 1280 by 800.
 pub fn on_screen(x: F64, y: F64) -> (F64, F64) { (640.0 + x / 1.2, (y + 370.0) / 1.2) }
+
+pub fn camera_of(tab: BrowserTab) -> Camera {
+  (sky, room) = (tab.bounding_box(css("#sky")), tab.bounding_box(css("#clearing")))
+  clearing = Rect { x: room.x - sky.x, y: room.y - sky.y, width: room.width, height: room.height }
+  Camera { width: sky.width, height: sky.height, clearing }
+}
 
 pub fn point_to(tab: BrowserTab, x: F64, y: F64) {
   (across, down) = on_screen(x, y)

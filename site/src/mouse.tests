@@ -1,6 +1,7 @@
 // The mouse flies the plane from anywhere in the window, but for the buttons.
 import test_tabs { BrowserTab, css, wait }
-import ./browsing { is_on, numbers, take_off }
+import ./browsing { camera_of, is_on, numbers, take_off }
+import ./rules/plane { Plane }
 
 with test_tabs
 
@@ -37,4 +38,72 @@ test "a press on Sound lays no smoke if the mouse slips off it" {
   tab.pointer_up()
   wait(500ms)
   expect not is_on(tab, "Sound") and not is_on(tab, "Smoke")
+}
+
+const shapes = [(1280, 800), (568, 320), (700, 700), (800, 1000), (390, 800)]
+
+// The airspeed of a plane that's led from take-off, for a second, to the middle of this part.
+fn knots_if_led_to(tab: BrowserTab, part: Str) -> F64 {
+  (sky, box) = (tab.bounding_box(css("#sky")), tab.bounding_box(part))
+  (x, y) = (box.x + box.width / 2.0, box.y + box.height / 2.0)
+  place = camera_of(tab).place_at(x - sky.x, y - sky.y)
+  var plane = Plane {}
+  for _ in 0..60 { plane.tick(plane.stick_toward(place)) }
+  plane.speed / 2.0
+}
+
+test "in every shape of window, the mouse steers and lays smoke over all that isn't a button" {
+  set_time_limit(10m)
+  tab = take_off()
+  wait(250ms)  // The page's first frame only starts its clock.
+  for (width, height) in shapes {
+    tab.resize(width, height)
+    for selector in ["#clearing", ".count", ".crowd", ".news", ".airspeed"] {
+      tab.press("escape")
+      tab.click("Start again")
+      knots = knots_if_led_to(tab, css(selector))
+      point_at_middle_of(tab, css(selector))
+      wait(500ms)
+      expect not is_on(tab, "Smoke")
+      tab.pointer_down()
+      wait(500ms)
+      expect is_on(tab, "Smoke") and (F64(numbers(tab, "#knots")[0]) - knots).abs() < 1.0
+      tab.pointer_up()
+      wait(250ms)
+      expect not is_on(tab, "Smoke")
+    }
+  }
+}
+
+test "a press does the job of the part where it began, wherever it's moved and let go" {
+  set_time_limit(5m)
+  tab = take_off()
+  (width, height) = each((568, 320), (390, 800))
+  tab.resize(width, height)
+  for start in ["Smoke", "Scrub", "Sound", "Pause", css(".crowd")] {
+    point_at_middle_of(tab, start)
+    tab.pointer_down()
+    for part in [start, css("#clearing"), css(".count"), css(".airspeed"), "Sound"] {
+      point_at_middle_of(tab, part)
+      wait(250ms)
+      expect is_on(tab, "Smoke") == (start == "Smoke" or start == css(".crowd"))
+      expect is_on(tab, "Scrub") == (start == "Scrub")
+    }
+
+    tab.pointer_up()
+    wait(250ms)
+    expect not is_on(tab, "Smoke") and not is_on(tab, "Scrub")
+  }
+
+  // Only the press that began on Sound was a click on it.
+  expect not is_on(tab, "Sound") and not tab.is_visible("Fly on")
+}
+
+test "on an upright phone, a finger on a board still does nothing" {
+  set_time_limit(2m)
+  tab = take_off()
+  tab.resize(390, 800)
+  tab.finger_down(css("main"), 300.0, 60.0)
+  wait(1s)
+  expect numbers(tab, "#knots") == [75] and not is_on(tab, "Smoke")
 }

@@ -1,10 +1,9 @@
 // The pilot can see all the smoke that the crowd reads, and where the plane is.
 import page { Rect }
 import test_tabs { BoundingBox, BrowserTab, css, open_blank_tab, wait }
-import ./browsing { is_within, numbers, screens, take_off }
+import ./browsing { camera_of, is_within, numbers, screens, take_off }
 import ./rules/vector { Vector }
 import ./rules/writing_area { area_reach }
-import ./scene/camera { Camera }
 
 with test_tabs
 
@@ -68,9 +67,7 @@ test "the marker shows while the plane is behind a board, and not where there's 
 
 // Where the writing area is in the window. During a flight, its outline has to agree.
 fn area_on_screen(tab: BrowserTab) -> BoundingBox {
-  (sky, room) = (tab.bounding_box(css("#sky")), tab.bounding_box(css("#clearing")))
-  clearing = Rect { x: room.x - sky.x, y: room.y - sky.y, width: room.width, height: room.height }
-  area = Camera { width: sky.width, height: sky.height, clearing }.box_around(Vector {}, area_reach)
+  (sky, area) = (tab.bounding_box(css("#sky")), camera_of(tab).box_around(Vector {}, area_reach))
   if not tab.is_visible("Fly again") { expect_outline(tab, area) }
   BoundingBox { x: sky.x + area.x, y: sky.y + area.y, width: area.width, height: area.height }
 }
