@@ -16,6 +16,8 @@ It's written in Stet, whose pages are experimental. It has only been tried in Ch
 | Keys | ↑ pulls, ↓ pushes, ← or → rolls over. WASD works too | Hold Space | Hold X or Shift |
 | Touch | Lead the plane with one finger | Hold Smoke | Hold Scrub |
 
+The mouse steers and lays smoke over the boards too, in any shape of window. A left press that begins on a lever, Sound or Pause only works that button.
+
 Write over the dots, and scrub the crosses. A climb costs speed and a long one stalls, so dive first. Escape pauses, and so does leaving the tab. At the edge of the airspace, the plane turns back by itself. While it's off the screen or behind a panel, a marker points to it.
 
 Smoke stays only in the **writing area**, which is the same on every screen. Where a letter is 440 tall, it goes 360 to each side of the guide's middle, and 300 above and below. Smoke that's laid outside it, or blown out of it, thins away as scrubbed smoke does, and isn't read. The area has a faint outline during a flight. Then and on the last screen it's all in view, clear of the boards, levers, announcement and paper. To make room, a wide window shrinks the scene if it has to, and a short upright phone slides it down and keeps the guide's size.
@@ -76,7 +78,7 @@ Every distance here is measured by one function, which is only tested. Indexes a
 - Each village has the initials and the time in the table above, and can be won, by the autopilot that flies behind the menu.
 - The announcements, the paper's report, and remembering the rosettes. Their goals are a tap away on the same thirteen screens.
 - With reduced motion, the menu and the last screen hold still, and the last keeps no scrubbed smoke.
-- The page: its keys, held or pressed, both mouse buttons and touch, pausing, the plane's marker, and what the boards and the canvas show. A page test can hold only the left button, so test/right_button.py drives Chromium for the right one.
+- The page: its keys, held or pressed, both mouse buttons and touch, pausing, the plane's marker, and what the boards and the canvas show. The mouse is tried over each panel and button, in wide and tall windows. A page test can hold only the left button, so test/right_button.py drives Chromium for the right one.
 
 No test covers how the sound sounds.
 

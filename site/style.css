@@ -42,22 +42,16 @@ main :is(ul, ol) { padding: 0; list-style: none }
 main :is(button, dt, dd) { font-size: 1em }
 main :is(small, kbd) { font-size: 0.85em }
 
-#sky {
-  position: absolute;
-  inset: 0;
-  z-index: -1;
-  width: 100%;
-  height: 100%;
-  touch-action: none;
-}
+#sky, #surround { position: absolute; inset: 0; z-index: -1 }
+#sky { width: 100%; height: 100%; touch-action: none }
 
 #clearing { grid-area: clearing; align-self: stretch; min-height: 3em }
 
 /* In flight, the pointer steers even while it's over a panel. */
 .at-flying { -webkit-user-select: none; user-select: none }
-.at-flying > :not(#sky) { pointer-events: none }
+.at-flying > :not(#sky, #surround) { pointer-events: none }
 .at-flying button { pointer-events: auto }
-.at-flying #sky { cursor: crosshair }
+.at-flying :is(#sky, #surround) { cursor: crosshair }
 
 .paper {
   border-radius: 0.8em;

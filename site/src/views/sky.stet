@@ -11,13 +11,21 @@ import ../scene/picture { Art, Frame, paint }
 const longest_frame_ms = 250.0
 
 pub view Sky() {
+  // In a tall window the canvas stops short of the panels, so this hears the mouse under them.
+  <div
+    id="surround"
+    on.pointerdown={if is_mouse(event) { press_pointer(event) }}
+    on.pointermove={if is_mouse(event) { move_pointer(event) }}
+    on.pointerup={if is_mouse(event) { input.set_mouse_trail(:clear) }}
+    on.pointercancel={if is_mouse(event) { input.set_mouse_trail(:clear) }}
+  ></div>
   <canvas
     id="sky"
     role="img"
     aria-label="The sky over the village"
     on.mount={await animate(element)}
-    on.pointerdown={follow_pointer(event)}
-    on.pointermove={follow_pointer(event)}
+    on.pointerdown={press_pointer(event)}
+    on.pointermove={move_pointer(event)}
     on.pointerup={input.set_mouse_trail(:clear)}
     on.pointercancel={input.set_mouse_trail(:clear)}
     on.contextmenu.prevent={}
@@ -37,10 +45,25 @@ fn rect_over_sky(selector: Str) -> Rect? {
   Rect { ..rect, x: rect.x - sky.x, y: rect.y - sky.y }
 }
 
-fn follow_pointer(event: PointerEvent) {
+fn is_mouse(event: PointerEvent) -> Bool { not event.touch and not event.pen }
+
+fn steer_toward(event: PointerEvent) {
   camera = measure_camera() else return
-  input.point_at(camera.place_at(event.x, event.y))
-  if not event.touch and not event.pen { input.set_mouse_trail(trail_from_buttons(event)) }
+  sky = page.rect("#sky") else return
+  input.point_at(camera.place_at(event.client_x - sky.x, event.client_y - sky.y))
+}
+
+fn press_pointer(event: PointerEvent) {
+  steer_toward(event)
+  if is_mouse(event) { input.set_mouse_trail(trail_from_buttons(event)) }
+}
+
+// A press that began on a button, such as Sound, leaves no trail if it slips off.
+fn move_pointer(event: PointerEvent) {
+  steer_toward(event)
+  if not is_mouse(event) { return }
+  began_here = ["#sky", "#surround"].any(part => document.element(part).has_pointer_capture(event.id))
+  input.set_mouse_trail(if began_here { trail_from_buttons(event) } else { :clear })
 }
 
 // The right button scrubs even over a panel. The sky takes that pointer, to hear when it's let go.
