@@ -1,5 +1,5 @@
-import test_tabs { BrowserTab, css, open_blank_tab, wait }
-import ./browsing { open_game, take_off }
+import test_tabs { BoundingBox, BrowserTab, css, open_blank_tab, wait }
+import ./browsing { is_within, open_game, take_off }
 
 with test_tabs
 
@@ -60,4 +60,13 @@ test "on a touch screen that's on its side, the levers sit side by side" {
   tab.click("Take off")
   (smoke, scrub) = (tab.bounding_box("Smoke"), tab.bounding_box("Scrub"))
   expect smoke.y == scrub.y and smoke.height >= 44.0 and smoke.y + smoke.height < 360.0
+}
+
+test "at 280 by 915, both levers, the airspeed, Sound and Pause are wholly on the screen" {
+  tab = take_off()
+  tab.resize(280, 915)
+  screen = BoundingBox { x: 0.0, y: 0.0, width: 280.0, height: 915.0 }
+  for part in ["Smoke", "Scrub", css(".airspeed"), "Sound", "Pause"] {
+    expect is_within(tab.bounding_box(part), screen)
+  }
 }
