@@ -70,3 +70,38 @@ test "at 280 by 915, both levers, the airspeed, Sound and Pause are wholly on th
     expect is_within(tab.bounding_box(part), screen)
   }
 }
+
+// The text stops growing at a height of about 1130, so a taller window is no harder to fit.
+fn expect_in_view_when_upright(tab: BrowserTab, controls: Str, control_count: Int) {
+  for width in [280, 320, 360, 430, 568] {
+    for height in [568, 740, 915, 1200] {
+      tab.resize(width, height)
+      screen = BoundingBox { x: 0.0, y: 0.0, width: F64(width), height: F64(height) }
+      boxes = tab.bounding_boxes(css(controls))
+      expect boxes.size == control_count and boxes.filter(box => not is_within(box, screen)) == []
+
+      // Nor may a control's words or pictures spill out of it.
+      contents = tab.bounding_boxes(css(":is({controls}) :is(strong, small, img, svg)"))
+      expect contents.filter(part => not boxes.any(box => is_within(part, box))) == []
+    }
+  }
+}
+
+test "in any upright window from 280 by 568, every control is wholly in view" {
+  set_time_limit(10m)
+  tab = open_blank_tab()
+  if each(false, true) { tab.add_touch_screen() }
+  tab.visit("/")
+  tab.set_frame_rate(4)
+  expect_in_view_when_upright(tab, "button", 5)
+
+  tab.click("Take off")
+  expect_in_view_when_upright(tab, ".cockpit > *", 5)
+  tab.click("Pause")
+  expect_in_view_when_upright(tab, "dialog button", 4)
+
+  tab.click("Fly on")
+  tab.resize(320, 568)  // A small sky is quicker to paint.
+  wait(91s)
+  expect_in_view_when_upright(tab, "button", 4)
+}
