@@ -2,7 +2,7 @@
 
 A skywriting game on a 2D canvas. A village is choosing a mascot, and you're the pilot who writes the leader's initial in the sky. Five ballot boxes are opened, 15 seconds apart, and the lead keeps changing. Scrub out the strokes that no longer belong, add the ones that do, and mend what the wind has bent. When time is up, the crowd cheers for whichever letter it can read.
 
-It's written in Stet, whose pages are experimental. It has only been tried in Chromium.
+It's written in Stet, whose pages are experimental. It has only been tried in Chromium. The smallest windows that it's meant for are 280 by 568 upright, and 568 by 320 on its side. In a smaller one, such as 360 by 375, the guide is tiny.
 
     stet run --watch      # serves the page, and needs Node 22.15 or later
     stet test --scripts   # the page tests need Chromium, and the script needs Python 3 too
@@ -74,9 +74,10 @@ Every distance here is measured by one function, which is only tested. Indexes a
 - Up to three dabs that are looked past don't change what a plain letter says, and cost it ten points at most. Nor does one speck of up to four puffs, however near it is. A whole stray stroke costs more.
 - The plane obeys the stick, climbs lose speed and stalls recover. It's back in the airspace within three seconds, on random flights and on the deepest, widest and highest that a search found.
 - Puffs are laid just behind the plane, 7 apart. Wind carries old lines downwind and bends them, and spares new ones.
-- The writing area has room for each letter to drift until time is up, and the wash reaches all over it. It's in view on thirteen sizes of screen, at the first box, the last and the end.
+- The writing area has room for each letter to drift until time is up, and the wash reaches all over it. It's in view on fifteen sizes of screen, at the first box, the last and the end.
+- Every control is wholly in view in twenty upright windows, from 280 by 568 up: on the menu, in flight, in a pause and at the end.
 - Each village has the initials and the time in the table above, and can be won, by the autopilot that flies behind the menu.
-- The announcements, the paper's report, and remembering the rosettes. Their goals are a tap away on the same thirteen screens.
+- The announcements, the paper's report, and remembering the rosettes. Their goals are a tap away on the same fifteen screens.
 - With reduced motion, the menu and the last screen hold still, and the last keeps no scrubbed smoke.
 - The page: its keys, held or pressed, both mouse buttons and touch, pausing, the plane's marker, and what the boards and the canvas show. The mouse is tried over each panel and button, in wide and tall windows. A page test can hold only the left button, so test/right_button.py drives Chromium for the right one.
 

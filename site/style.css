@@ -101,7 +101,7 @@ dialog.paper { display: grid; gap: 1em }
       "clearing clearing" minmax(0, 1fr)
       "cockpit cockpit" auto / 1fr 1fr;
     padding: 0.6em;
-    font-size: clamp(11px, 1.5vh, 17px);
+    font-size: clamp(11px, min(1.5vh, 3.9vw), 17px);
   }
 
   .at-landed {

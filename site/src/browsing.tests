@@ -5,7 +5,7 @@ import ./scene/camera { Camera }
 
 pub const screens = [
   (390, 800), (800, 390), (1024, 768), (1280, 800), (320, 568), (360, 600), (390, 664),
-  (568, 320), (667, 280), (768, 1024), (700, 700), (800, 790), (1920, 1080),
+  (568, 320), (667, 280), (768, 1024), (700, 700), (800, 790), (1920, 1080), (280, 568), (280, 915),
 ]
 
 // Every frame has to be painted, so tests fly at the lowest rate that keeps true time.

@@ -81,7 +81,7 @@ fn expect_in_view_when_upright(tab: BrowserTab, controls: Str, control_count: In
       expect boxes.size == control_count and boxes.filter(box => not is_within(box, screen)) == []
 
       // Nor may a control's words or pictures spill out of it.
-      contents = tab.bounding_boxes(css(":is({controls}) :is(strong, small, img, svg)"))
+      contents = tab.bounding_boxes(css("{controls}, :is({controls}) :is(strong, small, img, svg)"))
       expect contents.filter(part => not boxes.any(box => is_within(part, box))) == []
     }
   }
