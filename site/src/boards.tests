@@ -61,6 +61,22 @@ test "a pause stops the clock, and starting again resets it and clears the sky" 
   expect tab.texts(css("#clock, #reading")) == ["90 s", "The crowd sees an empty sky."]
 }
 
+test "at exactly 40%, the board says that the crowd reads the letter, rightly or not" {
+  set_time_limit(2m)
+  (restarts, verdict) = each((0, "The crowd reads H. Right!"), (1, "The crowd reads H, not N."))
+  tab = take_off(village: "Bluster Head")
+  for _ in 0..restarts {
+    tab.click("Pause")
+    tab.click("Start again")
+  }
+
+  tab.key_down("space")
+  wait(6s)
+  tab.key_up("space")
+  wait(9s)
+  expect numbers(tab, ".percent")[0] == 40 and tab.texts(css("#reading")) == [verdict]
+}
+
 // The guide is a pale band, so it's lighter than the bare sky at the same height.
 fn has_guide(tab: BrowserTab, x: F64, y: F64) -> Bool {
   (across, down) = on_screen(x, y)

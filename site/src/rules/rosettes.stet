@@ -41,6 +41,8 @@ pub fn Rosette.is_earned(self, flight: Flight) -> Bool {
 }
 
 pub fn earned_by(flight: Flight) -> List<Rosette> {
+  claim every rosette in Rosette.all { result.has(rosette) == rosette.is_earned(flight) }
+
   // Smoke that's like no letter earns nothing at the end. Town crier was settled at the boxes.
   claim if flight.is_over() and flight.is_illegible() {
     every rosette in result { rosette == :town_crier }
