@@ -13,7 +13,10 @@ pub const legible_match = 40
 pub data Reading { matches: [Int; candidate_count] = [0; candidate_count], pick: Candidate? = none }
 
 pub fn Reading.is_guess(self) -> Bool { @pick is some(pick) and @matches[pick] < legible_match }
-pub fn Reading.makes_out(self, candidate: Candidate) -> Bool { @pick == candidate and not @is_guess() }
+
+pub fn Reading.makes_out(self, candidate: Candidate) -> Bool {
+  @pick == candidate and not @is_guess()
+}
 
 pub spec fn is_fair(reading: Reading, smoke: [Vector], village: Village) -> Bool {
   are_matches_true = every candidate, mascot in mascots_of(village) {

@@ -62,7 +62,8 @@ fn press_pointer(event: PointerEvent) {
 fn move_pointer(event: PointerEvent) {
   steer_toward(event)
   if not is_mouse(event) { return }
-  began_here = ["#sky", "#surround"].any(part => document.element(part).has_pointer_capture(event.id))
+  began_here =
+    ["#sky", "#surround"].any(part => document.element(part).has_pointer_capture(event.id))
   input.set_mouse_trail(if began_here { trail_from_buttons(event) } else { :clear })
 }
 
