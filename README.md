@@ -38,6 +38,30 @@ The crowd cheers for its best match however poor that is, but a pick with a matc
 
 On every screen, a Goals button on the menu, in a pause and at the end brings these up. The last screen offers Next village only with True result, but any village can be chosen from the menu.
 
+## The fee
+
+Every flight earns coins, in three ways.
+
+| Pay | Rule |
+|-|-|
+| Wages | The crowd's reading is judged at the end of each second, including the last. If it picks the leader at 40% or more, that second pays a tenth of the match, rounded down. A second that ends as a box arrives is judged by whoever led until then, and belongs to the earlier box |
+| Scoop | A box that changes the leader offers 50 coins, which are paid once, as soon as any of the next ten seconds pays wages. The first box offers none |
+| Cheer | True result pays twice the final match |
+
+The fee is always exactly the wages, scoops and cheer earned so far. It never falls, and no guess or wrong letter earns a coin.
+
+In flight, a panel shows the fee, what the latest second paid, how long an open scoop has left, and how many boxes have counted toward Town crier. The last screen gives the fee and a pay slip, which a small window keeps behind a button. Goals explains the pay too.
+
+The browser remembers each village's best fee, apart from its best rosettes, and the menu shows it. A finished flight that beats it says "New best". Equaling it doesn't, nor does 0. A flight that's left unfinished saves nothing, and nor does the display behind the menu.
+
+## The county tour
+
+County tour, on the menu, is Little Puddle, Upper Bramble and Bluster Head, in that order, once each, with fresh elections. It goes on whatever the crowd cheers. Before each flight it waits, and names the village and the time left at its last box. Its total is exactly the fees of its finished flights, each counted once.
+
+No flight of a tour can be flown again. Give up the tour, which is offered before a flight, in a pause and between flights, returns to the menu. That or a reload ends the tour, which then sets no best tour. Its finished flights still count toward their villages' bests.
+
+After Bluster Head, the paper gives the three fees, their total and a rank: Puddle Jumper under 600, Barnstormer from 600, Skywriter from 1,400 and County Ace from 2,200. The best finished tour is remembered like a best fee, and the menu shows it with its rank.
+
 ## How the crowd reads
 
 A letter's match is the share of it that has smoke on it, times the share of the smoke that's on it, as a whole percent. The crowd tries each letter where the guide is, and also fitted to wherever the smoke is, and takes the best match. It ignores color, and never sees the tally. It guesses even from one puff, and a tie goes to the earlier name on the ballot paper.
