@@ -3,6 +3,7 @@ import ./ballot { Candidate }
 import ./count { Count }
 import ./crowd { Reading, is_fair, read_sky }
 import ./election { fill_boxes, has_two_upsets, is_never_tied }
+import ./fee { Fee }
 import ./letters { dots_of }
 import ./likeness { likeness }
 import ./plane { Plane, Stick, is_in_sky }
@@ -22,6 +23,7 @@ pub data Controls { stick: Stick = Stick {}, trail: Trail = :clear }
 pub type Flight {
   pub readonly village: Village,
   pub readonly count: Count,
+  pub readonly fee: Fee,
   pub readonly plane: Plane = Plane {},
   pub readonly trail: Trail = :clear,
   pub readonly smoke: Smoke = Smoke {},
@@ -44,7 +46,8 @@ pub fn Flight.new(village: Village, seed: Int) -> Flight {
   claim result.village == village and result.count.ticks_flown == 0
   claim result.smoke.puffs.is_empty() and result.smoke.stroke_end is none
 
-  Flight { village, count: Count(fill_boxes(seed), village.final_seconds) }
+  count = Count(fill_boxes(seed), village.final_seconds)
+  Flight { village, count, fee: Fee(count.leader()) }
 }
 
 pub fn Flight.mascot(self, candidate: Candidate) -> Mascot { mascots_of(@village)[candidate] }
@@ -163,6 +166,14 @@ pub fn Flight.tick(edit self, controls: Controls) {
   }
 
   if has_new_box { @bulletins.push(@reading.makes_out(leader_before)) }
+  pay(edit @fee, @count, @reading)
+}
+
+// Brings the fee up to date with a count that has just ticked.
+fn pay(edit fee: Fee, count: Count, reading: Reading) {
+  if count.ticks_flown % ticks_per_second == 0 { fee.pay_second(reading) }
+  if count.opened > fee.rows.size { fee.open_box(count.leader()) }
+  if count.is_over() { fee.pay_cheer(reading) }
 }
 
 fn leave_trail(edit smoke: Smoke, plane: Plane, trail: Trail, color: Candidate) {
