@@ -18,6 +18,7 @@ main {
   grid-template:
     "count clearing crowd" auto
     "count clearing cockpit" auto
+    "purse clearing cockpit" auto
     "news clearing cockpit" minmax(0, 1fr) / 16em 1fr 16em;
   align-items: start;
   gap: 0.6em;
@@ -97,6 +98,7 @@ dialog.paper { display: grid; gap: 1em }
   main {
     grid-template:
       "count crowd" auto
+      "purse purse" auto
       "news news" auto
       "clearing clearing" minmax(0, 1fr)
       "cockpit cockpit" auto / 1fr 1fr;

@@ -193,7 +193,7 @@ class RightButton(unittest.TestCase):
         self.fly(0.25, expect_levers=[])  # The page's first frame only starts its clock.
         for size in [(1280, 800), (800, 1000)]:
             self.browser.resize(*size)
-            for part in [*controls, ".airspeed", ".count", ".crowd", ".news", "#clearing"]:
+            for part in [*controls, ".airspeed", ".count", ".crowd", ".purse", ".news", "#clearing"]:
                 with self.subTest(size=size, part=part):
                     self.point_at(*self.middle_of(part))
                     self.press("right")

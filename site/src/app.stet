@@ -4,6 +4,7 @@ import ./views/boards { Announcement, CountBoard, CrowdBoard }
 import ./views/cockpit { Cockpit, PauseDialog }
 import ./views/gazette { Gazette }
 import ./views/menu { Menu }
+import ./views/purse { Purse }
 import ./views/sky { Sky, scrub_from_anywhere }
 
 // A key that's let go in another window is never reported, and nobody is flying anyway.
@@ -43,6 +44,7 @@ view Page() {
       <CrowdBoard/>
     }
     if game.is_in_flight {
+      <Purse/>
       <Announcement/>
       <Cockpit/>
     }

@@ -1,6 +1,6 @@
 // Steps and questions that the page tests share.
 import page { Rect }
-import test_tabs { BoundingBox, BrowserTab, css, open_tab }
+import test_tabs { BoundingBox, BrowserTab, css, open_tab, wait }
 import ./scene/camera { Camera }
 
 pub const screens = [
@@ -20,6 +20,13 @@ pub fn take_off(village: Str = "Little Puddle") -> BrowserTab {
   tab.click(css(".village strong", text: village))
   tab.click("Take off")
   tab
+}
+
+// No steering, and Smoke held for the first six seconds.
+pub fn lay_a_straight_line(tab: BrowserTab) {
+  tab.key_down("space")
+  wait(6s)
+  tab.key_up("space")
 }
 
 pub fn is_on(tab: BrowserTab, lever: Str) -> Bool { tab.attribute(lever, "aria-pressed") == "true" }

@@ -58,7 +58,7 @@ test "in every shape of window, the mouse steers and lays smoke over all that is
   wait(250ms)  // The page's first frame only starts its clock.
   for (width, height) in shapes {
     tab.resize(width, height)
-    for selector in ["#clearing", ".count", ".crowd", ".news", ".airspeed"] {
+    for selector in ["#clearing", ".count", ".crowd", ".purse", ".news", ".airspeed"] {
       tab.press("escape")
       tab.click("Start again")
       knots = knots_if_led_to(tab, css(selector))

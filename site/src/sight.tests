@@ -87,13 +87,13 @@ fn has_outline(tab: BrowserTab, x: F64, y: F64, step: Vector) -> Bool {
   reds[1] > max(reds[0], reds[2])
 }
 
-fn expect_area_in_view(tab: BrowserTab, width: Int, height: Int, panel_count: Int = 8) {
+fn expect_area_in_view(tab: BrowserTab, width: Int, height: Int, panel_count: Int = 9) {
   tab.resize(width, height)
   wait(250ms)
   (sky, area) = (tab.bounding_box(css("#sky")), area_on_screen(tab))
   screen = BoundingBox { x: 0.0, y: 0.0, width: F64(width), height: F64(height) }
   expect is_within(area, sky) and is_within(sky, screen)
-  panels = tab.bounding_boxes(css(".board, .news, .cockpit > *, .gazette"))
+  panels = tab.bounding_boxes(css(".board, .purse, .news, .cockpit > *, .gazette"))
   expect panels.size == panel_count
   expect panels.filter(panel => panel.overlaps(area) or not is_within(panel, screen)) == []
 }

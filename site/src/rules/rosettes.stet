@@ -4,7 +4,7 @@ import ./flight { Flight }
 import ./letters { dots_of }
 import ./likeness { likeness }
 
-const bulletins_needed = 3
+pub const bulletins_needed = 3
 const match_needed = 80
 
 pub table Rosette | title: Str {

@@ -91,7 +91,7 @@ fn frame_at(seconds: F64) -> Frame {
     seconds_cheered: game.seconds_cheered,
     shows_hints: game.is_in_flight,
     target: input.target,
-    panels: [".count", ".crowd", ".news", ".cockpit"].filter_map(panel => rect_over_sky(panel)),
+    panels: [".count", ".crowd", ".purse", ".news", ".cockpit"].filter_map(panel => rect_over_sky(panel)),
   }
 }
 

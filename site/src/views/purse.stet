@@ -1,0 +1,39 @@
+// What the flight has earned so far, and what it's about to.
+import ../game
+import ../rules/rosettes { bulletins_needed }
+
+pub view Purse() {
+  live fee = game.flight.fee
+  live bulletins = game.flight.bulletins.count(was_right => was_right)
+  live is_crier = @bulletins >= bulletins_needed
+
+  <section class="purse paper" aria-label="The pay">
+    <p>
+      <small>"Fee"</small>
+      <span>
+        <strong id="fee">{@fee.total().with_commas()}</strong>
+        <span id="wages" class.success={@fee.latest_wages > 0} title="From the latest second">
+          if @fee.latest_wages > 0 { "+{@fee.latest_wages}" } else { "no pay" }
+        </span>
+      </span>
+    </p>
+    <p class.open={@fee.scoop_seconds_left > 0}>
+      <small>"Scoop"</small>
+      <strong id="scoop">
+        if @fee.scoop_seconds_left > 0 {
+          "{@fee.scoop_seconds_left} s left"
+        } else if @fee.latest_row().scoop > 0 {
+          "+{@fee.latest_row().scoop}!"
+        } else {
+          "–"
+        }
+      </strong>
+    </p>
+    <p>
+      <small>"Town crier"</small>
+      <strong id="crier" class.success={@is_crier}>
+        if @is_crier { "{@bulletins} boxes" } else { "{@bulletins} of {bulletins_needed}" }
+      </strong>
+    </p>
+  </section>
+}
