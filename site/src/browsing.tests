@@ -65,3 +65,19 @@ pub fn is_within(inner: BoundingBox, outer: BoundingBox) -> Bool {
   is_between_sides = outer.x <= inner.x and inner.x + inner.width <= outer.x + outer.width
   is_between_sides and outer.y <= inner.y and inner.y + inner.height <= outer.y + outer.height
 }
+
+// Leads the plane round from the top, an hour of the clock face at a time, and slower on the climb.
+pub fn write_an_o(tab: BrowserTab) {
+  point_to(tab, 250.0, -220.0)
+  wait(8s)
+  point_to(tab, 0.0, -220.0)
+  wait(1500ms)
+  tab.pointer_down()
+  for hour, quarters in [3, 3, 2, 2, 2, 2, 3, 3, 5, 5, 5, 5, 2] {
+    angle = (-120.0 - 30.0 * F64(hour)).to_radians()
+    point_to(tab, 190.0 * angle.cos(), 220.0 * angle.sin())
+    wait(250ms * quarters)
+  }
+
+  tab.pointer_up()
+}

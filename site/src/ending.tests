@@ -1,5 +1,5 @@
 import test_tabs { BrowserTab, becomes_true, css, wait }
-import ./browsing { numbers, open_game, point_to, take_off }
+import ./browsing { numbers, open_game, take_off, write_an_o }
 
 with test_tabs
 
@@ -72,22 +72,6 @@ test "a wrong guess is still a mistake" {
   tab = write_a_straight_line(13)
   expect tab.texts(css("h1, #reading"))
     == ["Goose cheered by mistake", "The crowd guesses G, not C."]
-}
-
-// Leads the plane round from the top, an hour of the clock face at a time, and slower on the climb.
-fn write_an_o(tab: BrowserTab) {
-  point_to(tab, 250.0, -220.0)
-  wait(8s)
-  point_to(tab, 0.0, -220.0)
-  wait(1500ms)
-  tab.pointer_down()
-  for hour, quarters in [3, 3, 2, 2, 2, 2, 3, 3, 5, 5, 5, 5, 2] {
-    angle = (-120.0 - 30.0 * F64(hour)).to_radians()
-    point_to(tab, 190.0 * angle.cos(), 220.0 * angle.sin())
-    wait(250ms * quarters)
-  }
-
-  tab.pointer_up()
 }
 
 test "an O written by mouse after the last box wins two rosettes, which outlast a reload" {

@@ -26,6 +26,9 @@ pub live is_in_flight = @phase is :flying | :paused
 pub var spare_seconds = 0.0
 pub var seconds_cheered = 0.0
 
+// The flying time at which this flight's latest scoop was won.
+pub var scooped_at: F64? = none
+
 task open_menu { show_menu(:puddle) }
 
 live engine_speed = @flight.plane.speed.round()
@@ -55,6 +58,7 @@ pub fn take_off(village: Village) {
   @phase = :flying
   @flight = new_flight(village)
   @spare_seconds = 0.0
+  @scooped_at = none
   input.let_go()
   sound.start()
 }
@@ -84,9 +88,14 @@ pub fn let_cheer_settle() {
 }
 
 fn tick_flight() {
-  opened_before = @flight.count.opened
+  (opened_before, scoops_before) = (@flight.count.opened, @flight.fee.scoops())
   @flight.tick(input.take_controls(@flight.plane))
   if @flight.count.opened > opened_before { sound.ring_bell() }
+  if @flight.fee.scoops() > scoops_before {
+    @scooped_at = @flight.count.seconds_flown()
+    sound.jingle_coins()
+  }
+
   if @phase == :flying and @flight.is_over() { land() }
 }
 

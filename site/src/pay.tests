@@ -1,6 +1,6 @@
 // What the page shows of the fee.
 import test_tabs { BrowserTab, css, wait }
-import ./browsing { lay_a_straight_line, take_off }
+import ./browsing { lay_a_straight_line, on_screen, take_off, write_an_o }
 
 with test_tabs
 
@@ -50,4 +50,31 @@ test "a pause stops the wages, and an open scoop's time" {
   expect tab.texts(css("#scoop")) == ["1 s left"]
   wait(1s)
   expect tab.texts(css("#scoop")) == ["–"]
+}
+
+// Whether a tossed coin's gold is anywhere along a line across the scene.
+fn has_coin_at(tab: BrowserTab, y: F64) -> Bool {
+  List.filled_by(60, step => on_screen(F64(step - 30) * 10.0, y)).any(((across, down)) => {
+    color = tab.color_at(css("#sky"), across, down)
+    (color.r, color.g, color.b) == (0xff, 0xc9, 0x3c)
+  })
+}
+
+test "a scoop is announced, and the crowd tosses coins below the smoke unless motion is reduced" {
+  set_time_limit(10m)
+  is_calm = each(false, true)
+  tab = take_off()
+  tab.set_reduced_motion(is_calm)
+  wait(40s)
+  write_an_o(tab)
+  expect tab.texts(css(".ahead .name, .ahead .initial")) == ["Owl", "O"]
+  expect purse(tab) == ["0", "no pay", "10 s left", "0 of 3"] and not has_coin_at(tab, 400.0)
+
+  wait(1s)
+  expect purse(tab) == ["58", "+8", "+50!", "0 of 3"]
+  expect tab.texts(css(".purse [role=status]")) == ["Scoop! That’s 50 coins."]
+  wait(750ms)
+  expect has_coin_at(tab, 400.0) == not is_calm and not has_coin_at(tab, 300.0)
+  wait(500ms)
+  expect purse(tab) == ["66", "+8", "+50!", "0 of 3"]
 }

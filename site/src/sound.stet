@@ -3,6 +3,7 @@ import browser
 import storage
 
 const bell_notes: List<F64> = [1319.0, 1047.0, 1319.0, 1047.0]
+const coin_notes: List<F64> = [1568.0, 2093.0, 2637.0, 3136.0]
 const fanfare_notes: List<F64> = [392.0, 523.0, 659.0, 784.0, 659.0, 784.0, 1047.0]
 
 // The band starts out just the same for the wrong mascot, and then has its doubts.
@@ -40,6 +41,7 @@ pub fn run_engine(speed: F64, loudness: F64) {
 }
 
 pub fn ring_bell() { play(bell_notes, 0.13) }
+pub fn jingle_coins() { play(coin_notes, 0.06) }
 
 pub fn strike_up_band(is_right: Bool) {
   play(if is_right { fanfare_notes } else { doubtful_notes }, 0.19)

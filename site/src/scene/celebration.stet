@@ -1,8 +1,9 @@
-// Confetti and balloons for whoever the crowd thinks has won.
+// Confetti and balloons for whoever the crowd thinks has won, and coins for the pilot.
 import browser
+import ../rules/fee { scoop_coins }
 import ../rules/villages { Mascot }
 import ./camera { Camera, scene_bottom }
-import ./shapes { Pen, block, cream, disc, line, placed, polygon, scatter }
+import ./shapes { Pen, block, cream, disc, line, oval, placed, polygon, scatter }
 
 pub type Faces = Map<Mascot, HTMLImageElement>
 
@@ -50,5 +51,19 @@ pub fn draw_confetti(pen: Pen, camera: Camera, mascot: Mascot, seconds: F64) {
         6.0 * spin.cos(),
       )
     })
+  }
+}
+
+// The crowd tosses these for a scoop, `seconds` ago. None goes as high as the writing area.
+pub fn draw_coins(pen: Pen, seconds: F64) {
+  for coin in 0..scoop_coins {
+    progress = (seconds - 0.7 * scatter(coin, 1)) / 1.5
+    if not (0.0 < progress < 1.0) { continue }
+
+    height = 4.0 * progress * (1.0 - progress) * (150.0 + 120.0 * scatter(coin, 2))
+    x = (scatter(coin, 3) * 2.0 - 1.0) * (260.0 + 120.0 * progress)
+    face = 0.3 + 0.7 * (seconds * 7.0 + F64(coin)).cos().abs()
+    oval(pen, "#a86a00", x, scene_bottom - height, 15.0 * face, 15.0)
+    oval(pen, "#ffc93c", x, scene_bottom - height, 12.0 * face, 12.0)
   }
 }

@@ -6,7 +6,7 @@ import ../rules/vector { Vector }
 import ./backdrop { draw_backdrop }
 import ./biplane { draw_plane }
 import ./camera { Camera }
-import ./celebration { Faces, draw_balloons, draw_confetti, load_faces }
+import ./celebration { Faces, draw_balloons, draw_coins, draw_confetti, load_faces }
 import ./hints { cross_out_strays, draw_letter_guide, draw_target, outline_writing_area }
 import ./marker { draw_marker, is_out_of_sight }
 import ./shapes { Pen, placed }
@@ -24,6 +24,7 @@ pub data Frame {
   seconds: F64 = 0.0,
   seconds_since_tick: F64 = 0.0,
   seconds_cheered: F64 = 0.0,
+  seconds_since_scoop: F64? = none,
   shows_hints: Bool = false,
   target: Vector? = none,
   // What lies over the canvas, in the camera's pixels.
@@ -41,6 +42,7 @@ pub fn paint(pen: Pen, art: Art, camera: Camera, flight: Flight, frame: Frame) {
     draw_confetti(pen, camera, pick, frame.seconds_cheered)
   }
 
+  if frame.seconds_since_scoop is some(since) { draw_coins(pen, since) }
   draw_crowd(pen, flight, camera.side(), seconds)
   if frame.shows_hints {
     outline_writing_area(pen)

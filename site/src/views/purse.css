@@ -14,7 +14,16 @@ strong { font-size: 1.1em; font-variant-numeric: tabular-nums }
 #wages.success { font-size: 1em; font-weight: bold }
 
 .open { color: var(--paper); background: var(--ink) }
-.open small { color: inherit }
+.won { background: #ffc93c }
+:is(.open, .won) small { color: inherit }
+
+@media (prefers-reduced-motion: no-preference) {
+  .won { animation: win 0.5s 3 }
+}
+
+@keyframes win {
+  50% { background: #fff; box-shadow: 0 0 0.3em 0.25em #ffc93c }
+}
 
 /* Across a tall window it takes one line, and leaves the height to the sky. */
 @media (max-aspect-ratio: 1) {

@@ -4,6 +4,7 @@ import ../rules/rosettes { bulletins_needed }
 
 pub view Purse() {
   live fee = game.flight.fee
+  live is_scoop_won = @fee.latest_row().scoop > 0
   live bulletins = game.flight.bulletins.count(was_right => was_right)
   live is_crier = @bulletins >= bulletins_needed
 
@@ -17,12 +18,12 @@ pub view Purse() {
         </span>
       </span>
     </p>
-    <p class.open={@fee.scoop_seconds_left > 0}>
+    <p class.open={@fee.scoop_seconds_left > 0} class.won={@is_scoop_won}>
       <small>"Scoop"</small>
       <strong id="scoop">
         if @fee.scoop_seconds_left > 0 {
           "{@fee.scoop_seconds_left} s left"
-        } else if @fee.latest_row().scoop > 0 {
+        } else if @is_scoop_won {
           "+{@fee.latest_row().scoop}!"
         } else {
           "–"
@@ -35,5 +36,8 @@ pub view Purse() {
         if @is_crier { "{@bulletins} boxes" } else { "{@bulletins} of {bulletins_needed}" }
       </strong>
     </p>
+    <span class="sr-only" role="status">
+      if @is_scoop_won { "Scoop! That’s {@fee.latest_row().scoop} coins." }
+    </span>
   </section>
 }

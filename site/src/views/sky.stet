@@ -89,16 +89,22 @@ fn frame_at(seconds: F64) -> Frame {
     seconds,
     seconds_since_tick: game.spare_seconds,
     seconds_cheered: game.seconds_cheered,
+    seconds_since_scoop: seconds_since_scoop(),
     shows_hints: game.is_in_flight,
     target: input.target,
     panels: [".count", ".crowd", ".purse", ".news", ".cockpit"].filter_map(panel => rect_over_sky(panel)),
   }
 }
 
-// For someone who has asked for less motion, nothing moves except during their own flight.
-fn is_still() -> Bool {
-  not game.is_in_flight and Window.matches_media("(prefers-reduced-motion: reduce)")
+fn seconds_since_scoop() -> F64? {
+  if not game.is_in_flight or wants_less_motion() { return none }
+  game.flight.count.seconds_flown() - try game.scooped_at
 }
+
+// For someone who has asked for less motion, nothing moves except during their own flight.
+fn is_still() -> Bool { not game.is_in_flight and wants_less_motion() }
+
+fn wants_less_motion() -> Bool { Window.matches_media("(prefers-reduced-motion: reduce)") }
 
 fn animate(canvas: HTMLCanvasElement) {
   pen = canvas.get_context("2d") else return
