@@ -105,3 +105,17 @@ test "in any upright window from 280 by 568, every control is wholly in view" {
   wait(91s)
   expect_in_view_when_upright(tab, "button", 4)
 }
+
+test "in a narrow window, the boards' headings keep to one line, clear of the first name" {
+  set_time_limit(2m)
+  tab = take_off()
+  for (width, height) in [(280, 568), (280, 915), (320, 915), (430, 1200)] {
+    tab.resize(width, height)
+    for board in [".count", ".crowd"] {
+      header = tab.bounding_box(css("{board} header"))
+      [title, figure] = tab.bounding_boxes(css("{board} header > *")) else panic("two are expected")
+      expect is_within(title, header) and is_within(figure, header)
+      expect title.x + title.width + 4.0 < figure.x
+    }
+  }
+}

@@ -67,6 +67,13 @@ li {
   .crowd .initial { font-size: 1.1em }
 }
 
+/* On a phone, a heading has to be smaller to keep to one line. */
+@media (max-aspect-ratio: 1) and (max-width: 480px) {
+  header { white-space: nowrap }
+  header .kicker { font-size: 0.72em; letter-spacing: 0.02em }
+  #opened { font-size: 0.85em }
+}
+
 /* Under the finished letter, or beside it in a short window, there's only room for the figures. */
 @media (max-aspect-ratio: 1), (max-height: 420px) {
   :global(.at-landed) :is(header, .note) { display: none }
