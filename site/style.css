@@ -35,7 +35,8 @@ main {
   --side: clamp(16em, (100vw - 75vh) / 2 - 1.7em, 21em);
   grid-template:
     "gazette clearing count" auto
-    "gazette clearing crowd" minmax(0, 1fr) / var(--side) 1fr var(--side);
+    "gazette clearing crowd" auto
+    "gazette clearing slip" minmax(0, 1fr) / var(--side) 1fr var(--side);
 }
 
 main :is(p, dl, dd, h1, h2, ul, ol) { margin: 0 }
@@ -115,6 +116,15 @@ dialog.paper { display: grid; gap: 1em }
 
   main:not(.at-menu) #sky { grid-row: 2 / -2 }
   .poster { width: min(100%, 36em); justify-self: center; gap: 0.55em; padding: 1em }
+}
+
+@media (max-aspect-ratio: 1) and (min-width: 600px) {
+  .at-landed {
+    grid-template:
+      "gazette gazette gazette" auto
+      "clearing clearing clearing" minmax(0, 1fr)
+      "count crowd slip" auto / 1fr 1fr 1fr;
+  }
 }
 
 /* In a small, wide window, the panels shrink to fit, and leave a third of it for the writing area. */

@@ -6,6 +6,7 @@ import ./views/gazette { Gazette }
 import ./views/menu { Menu }
 import ./views/purse { Purse }
 import ./views/sky { Sky, scrub_from_anywhere }
+import ./views/slip { SlipBoard }
 
 // A key that's let go in another window is never reported, and nobody is flying anyway.
 task pause_when_away {
@@ -43,6 +44,7 @@ view Page() {
       <CountBoard/>
       <CrowdBoard/>
     }
+    if game.phase == :landed { <SlipBoard/> }
     if game.is_in_flight {
       <Purse/>
       <Announcement/>

@@ -59,6 +59,7 @@ test "a lucky guess is cheered, but earns no rosette and no next village" {
   expect tab.texts(css(".ahead .name")) == ["Goose"]
   expect tab.texts(css("h1, #reading")) == ["Lucky guess for Goose", "The crowd guesses G."]
   expect tab.has_text(css("#story"), "Its match was 9%, and 40% was needed.")
+  expect tab.texts(css("#paid")) == ["Fee 0 coins"]
   expect tab.count(css(".earned")) == 0 and not tab.is_visible("Next village")
 
   wait(5s)

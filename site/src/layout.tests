@@ -103,7 +103,7 @@ test "in any upright window from 280 by 568, every control is wholly in view" {
   tab.click("Fly on")
   tab.resize(320, 568)  // A small sky is quicker to paint.
   wait(91s)
-  expect_in_view_when_upright(tab, "button", 4)
+  expect_in_view_when_upright(tab, "button", 5)
 }
 
 test "in a narrow window, the boards' headings keep to one line, clear of the first name" {

@@ -1,6 +1,6 @@
 // What the page shows of the fee.
 import test_tabs { BrowserTab, css, wait }
-import ./browsing { lay_a_straight_line, on_screen, take_off, write_an_o }
+import ./browsing { lay_a_straight_line, numbers, on_screen, take_off, write_an_o }
 
 with test_tabs
 
@@ -77,4 +77,42 @@ test "a scoop is announced, and the crowd tosses coins below the smoke unless mo
   expect has_coin_at(tab, 400.0) == not is_calm and not has_coin_at(tab, 300.0)
   wait(500ms)
   expect purse(tab) == ["66", "+8", "+50!", "0 of 3"]
+}
+
+fn slip(tab: BrowserTab) -> List<Text> { tab.texts(css(".slip :is(tr, p)")) }
+
+test "the last screen has the fee and its pay slip, which don't move however long it's left" {
+  set_time_limit(10m)
+  tab = take_off()
+  var leaders = tab.texts(css(".ahead .name"))
+  for time in [16s, 15s] {
+    wait(time)
+    leaders += tab.texts(css(".ahead .name"))
+  }
+
+  wait(9s)
+  write_an_o(tab)
+  tab.resize(320, 568)  // A small sky is quicker to paint.
+  var matches = List<Int>()
+  for _ in 61..=90 {
+    wait(1s)
+    matches.push(numbers(tab, ".percent")[1])
+  }
+
+  tab.resize(1280, 800)
+  expect leaders == ["Cow", "Cow", "Unicorn"]
+  expect (matches.sum(percent => percent / 10), matches[29]) == (222, 75)
+  paid: List<Text> = [
+    "Box Leader Wages Scoop", "1 Cow 0 0", "2 Cow 0 0", "3 Unicorn 0 0", "4 Unicorn 0 0",
+    "5 Owl 222 50", "Cheer 150", "Total 422",
+  ]
+
+  expect slip(tab) == paid and tab.texts(css("#paid strong")) == ["422 coins"]
+  expect not tab.is_visible(css(".slip-button"))
+
+  tab.resize(320, 568)
+  wait(1m)
+  expect slip(tab) == [] and tab.texts(css("#paid strong")) == ["422 coins"]
+  tab.press_in(css(".slip-button"), "enter")
+  expect slip(tab) == paid
 }

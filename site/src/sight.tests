@@ -93,7 +93,7 @@ fn expect_area_in_view(tab: BrowserTab, width: Int, height: Int, panel_count: In
   (sky, area) = (tab.bounding_box(css("#sky")), area_on_screen(tab))
   screen = BoundingBox { x: 0.0, y: 0.0, width: F64(width), height: F64(height) }
   expect is_within(area, sky) and is_within(sky, screen)
-  panels = tab.bounding_boxes(css(".board, .purse, .news, .cockpit > *, .gazette"))
+  panels = tab.bounding_boxes(css(".board, .purse, .news, .cockpit > *, .gazette, .slip-board"))
   expect panels.size == panel_count
   expect panels.filter(panel => panel.overlaps(area) or not is_within(panel, screen)) == []
 }
@@ -115,7 +115,8 @@ test "on every screen, all of the writing area is in view at the first box, the 
   tab.resize(320, 568)
   wait(27s)
   for (width, height) in screens {
-    expect_area_in_view(tab, width, height, panel_count: 3)
+    has_slip = width >= 600 and height >= 580
+    expect_area_in_view(tab, width, height, panel_count: if has_slip { 4 } else { 3 })
     expect is_within(tab.bounding_box("Fly again"), tab.bounding_box(css(".gazette")))
   }
 }

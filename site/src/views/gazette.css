@@ -15,6 +15,9 @@ h1 { font-size: 2.2em; line-height: 1.05; text-align: center; outline: none }
 .rosettes small { display: block; color: var(--faded-ink) }
 .rosette { font-size: 2em }
 
+.takings { display: flex; align-items: baseline; gap: 0.5em; line-height: 1.2 }
+.takings strong { margin-inline-start: auto; font-size: 1.25em; font-variant-numeric: tabular-nums }
+
 /* The buttons stay in view while the rest of the paper scrolls. */
 .choices {
   position: sticky;
@@ -26,7 +29,8 @@ h1 { font-size: 2.2em; line-height: 1.05; text-align: center; outline: none }
   box-shadow: 0 0.8em 0 1.1em var(--paper);
 }
 
-.choices > :global(button) { flex: 1 1 auto; padding-inline: 0.4em }
+.choices > div { flex: 1 1 auto; display: flex; gap: inherit }
+.choices > div > :global(button) { flex: 1 1 auto; padding: 0.2em 0.4em; line-height: 1.1; white-space: normal }
 
 @media (max-aspect-ratio: 1), (max-height: 420px) {
   .gazette { gap: 0.5em }
@@ -34,11 +38,21 @@ h1 { font-size: 2.2em; line-height: 1.05; text-align: center; outline: none }
 }
 
 /* Where there's no room for the goals, they're left to the Goals button. */
-@media (max-aspect-ratio: 1), (max-height: 360px), (max-height: 420px) and (max-width: 740px) {
-  .rosettes { grid-auto-flow: column }
+@media (max-aspect-ratio: 1), (max-height: 480px), (max-height: 579px) and (max-width: 920px) {
+  .rosettes { display: flex; justify-content: space-around; gap: 0.2em; padding-top: 0.4em }
+  .rosettes li { gap: 0.2em; font-size: 0.9em; white-space: nowrap }
   .rosettes small { display: none }
 }
 
-@media (orientation: landscape) and ((max-height: 360px) or ((max-height: 420px) and (max-width: 740px))) {
-  .rosettes li { flex-direction: column; gap: 0.1em; font-size: 0.85em; text-align: center }
+@media (orientation: landscape) and ((max-height: 480px) or ((max-height: 579px) and (max-width: 920px))) {
+  .rosettes li { flex-direction: column; gap: 0; font-size: 0.8em }
+}
+
+/* On a small phone, all of the paper still has to show at once. */
+@media (max-height: 420px), (max-aspect-ratio: 1) and (max-height: 640px) {
+  .gazette { gap: 0.35em; padding: 0.7em; line-height: 1.2 }
+  .kicker { padding-bottom: 0.2em }
+  h1 { font-size: 1.5em }
+  .choices { box-shadow: none }
+  .choices > div > :global(button) { min-height: 3.2em }
 }

@@ -6,6 +6,7 @@ import ../rules/news { report }
 import ../rules/rosettes { Rosette }
 import ../rules/villages { Village }
 import ./goals { Goals }
+import ./slip { SlipButton }
 
 pub view Gazette() {
   live village = game.flight.village
@@ -21,17 +22,25 @@ pub view Gazette() {
         <Award rosette={rosette} is_earned={rosette.is_earned(game.flight)}/>
       }
     </ul>
+    <p class="takings" id="paid">
+      "Fee " <strong>{game.flight.fee.total().with_noun("coin")}</strong>
+    </p>
     <div class="choices">
-      <button class="primary" on.click={game.take_off(@village)}>"Fly again"</button>
-      if game.flight.is_read_right() and Village.all.get(Int(@village) + 1) is some(next) {
-        <button on.click={game.show_menu(next)}>"Next village"</button>
-      } else {
-        <button on.click={game.show_menu(@village)}>"Villages"</button>
-      }
-      <Goals/>
-      <button on.click={await save_picture(@village)}>
-        <Icon name={icons.camera}/>"Save a picture"
-      </button>
+      <div>
+        <button class="primary" on.click={game.take_off(@village)}>"Fly again"</button>
+        if game.flight.is_read_right() and Village.all.get(Int(@village) + 1) is some(next) {
+          <button on.click={game.show_menu(next)}>"Next village"</button>
+        } else {
+          <button on.click={game.show_menu(@village)}>"Villages"</button>
+        }
+      </div>
+      <div>
+        <SlipButton/>
+        <Goals/>
+        <button on.click={await save_picture(@village)}>
+          <Icon name={icons.camera}/>"Save a picture"
+        </button>
+      </div>
     </div>
   </article>
 }

@@ -92,7 +92,9 @@ fn frame_at(seconds: F64) -> Frame {
     seconds_since_scoop: seconds_since_scoop(),
     shows_hints: game.is_in_flight,
     target: input.target,
-    panels: [".count", ".crowd", ".purse", ".news", ".cockpit"].filter_map(panel => rect_over_sky(panel)),
+    panels: [".count", ".crowd", ".purse", ".news", ".cockpit"].filter_map(
+      panel => rect_over_sky(panel)
+    ),
   }
 }
 
