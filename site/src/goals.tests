@@ -1,4 +1,4 @@
-// The pilot can always find out what the rosettes ask for.
+// The pilot can always find out what the rosettes ask for, and what's paid.
 import test_tabs { BoundingBox, BrowserTab, css, open_blank_tab, wait }
 import ./browsing { is_within, screens, take_off }
 
@@ -8,6 +8,9 @@ const goals: List<Text> = [
   "The winner is cheered with a match of 40% or more.",
   "The crowd picks the leader at 40% or more, just before 3 or more of the boxes.",
   "The winner is cheered with a match of 80% or more.",
+  "A tenth of the match, each second that the crowd picks the leader at 40% or more.",
+  "50 for earning wages within 10 seconds of a box that changes the leader.",
+  "True result pays twice the final match.",
 ]
 
 test "on a phone, a finger can bring up the goals on the last screen" {
@@ -20,7 +23,8 @@ test "on a phone, a finger can bring up the goals on the last screen" {
   tab.tap("Take off")
   wait(91s)
   tab.tap("Goals")
-  expect tab.texts(css("dt")) == ["True result", "Town crier", "Copperplate"]
+  expect tab.texts(css("dt"))
+    == ["True result", "Town crier", "Copperplate", "Wages", "Scoop", "Cheer"]
   expect tab.texts(css("dd")) == goals
 }
 
@@ -31,7 +35,9 @@ fn expect_goals_within_reach(tab: BrowserTab) {
     expect is_within(tab.bounding_box("Goals"), screen)
     tab.tap("Goals")
     expect tab.texts(css(".goals-panel dd")) == goals
-    expect tab.bounding_boxes(css(".goals-panel dd")).all(goal => is_within(goal, screen))
+    panel = tab.bounding_box(css(".goals-panel"))
+    expect is_within(panel, screen)
+    expect tab.bounding_boxes(css(".goals-panel dd")).all(goal => is_within(goal, panel))
     tab.tap("Goals")
     expect not tab.is_visible(css(".goals-panel"))
   }
