@@ -29,6 +29,9 @@ pub var seconds_cheered = 0.0
 // The flying time at which this flight's latest scoop was won.
 pub var scooped_at: F64? = none
 
+// Whether the flight that landed last beat its village's best fee.
+pub var is_best_fee = false
+
 task open_menu { show_menu(:puddle) }
 
 live engine_speed = @flight.plane.speed.round()
@@ -102,7 +105,7 @@ fn tick_flight() {
 fn land() {
   @phase = :landed
   @seconds_cheered = 0.0
-  logbook.record(@flight.village, earned_by(@flight).size)
+  @is_best_fee = logbook.record(@flight.village, earned_by(@flight).size, @flight.fee.total())
   if @flight.crowds_pick() is some(pick) { sound.strike_up_band(pick == @flight.leader()) }
 }
 

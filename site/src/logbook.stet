@@ -1,17 +1,31 @@
-// The most rosettes that one flight has earned in each village, which is kept in the browser.
+// The most rosettes and the most coins that a flight has earned in each village, which are kept in
+// the browser.
 import json { Json }
 import storage
 import ./rules/villages { Village }
 
-data Logbook { rosettes: Map<Text, Int> = Map() }
+data Logbook { rosettes: Map<Text, Int> = Map(), fees: Map<Text, Int> = Map() }
 Logbook is Json
+
+fn Logbook.rosettes_at(self, village: Village) -> Int { @rosettes.get(village.name) else 0 }
+fn Logbook.fee_at(self, village: Village) -> Int { @fees.get(village.name) else 0 }
+
+// Returns whether the fee is a new best.
+fn Logbook.add_flight(edit self, village: Village, rosettes: Int, fee: Int) -> Bool {
+  is_best = fee > @fee_at(village)
+  if is_best { @fees[village.name] = fee }
+  @rosettes[village.name] = max(rosettes, @rosettes_at(village))
+  is_best
+}
 
 live saved = storage.slot("logbook", Logbook {})
 
-pub fn best_at(village: Village) -> Int { @saved.value.rosettes.get(village.name) else 0 }
+pub fn best_at(village: Village) -> Int { @saved.value.rosettes_at(village) }
 
-pub fn record(village: Village, rosettes: Int) {
-  @saved.change(it => {
-    it.rosettes[village.name] = max(rosettes, it.rosettes.get(village.name) else 0)
-  })
+// This is 0 until a flight there has earned something.
+pub fn best_fee_at(village: Village) -> Int { @saved.value.fee_at(village) }
+
+// Returns whether the fee is a new best.
+pub fn record(village: Village, rosettes: Int, fee: Int) -> Bool {
+  @saved.change(it => it.add_flight(village, rosettes, fee))
 }

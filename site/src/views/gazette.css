@@ -15,8 +15,18 @@ h1 { font-size: 2.2em; line-height: 1.05; text-align: center; outline: none }
 .rosettes small { display: block; color: var(--faded-ink) }
 .rosette { font-size: 2em }
 
-.takings { display: flex; align-items: baseline; gap: 0.5em; line-height: 1.2 }
-.takings strong { margin-inline-start: auto; font-size: 1.25em; font-variant-numeric: tabular-nums }
+.takings { line-height: 1.2; text-align: center }
+.takings strong { font-size: 1.25em }
+
+mark {
+  padding: 0.1em 0.4em;
+  border-radius: 1em;
+  font-size: 0.85em;
+  font-weight: bold;
+  white-space: nowrap;
+  color: var(--ink);
+  background: #ffc93c;
+}
 
 /* The buttons stay in view while the rest of the paper scrolls. */
 .choices {

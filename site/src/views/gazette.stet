@@ -24,6 +24,7 @@ pub view Gazette() {
     </ul>
     <p class="takings" id="paid">
       "Fee " <strong>{game.flight.fee.total().with_noun("coin")}</strong>
+      if game.is_best_fee { <NewBest/> }
     </p>
     <div class="choices">
       <div>
@@ -48,6 +49,10 @@ pub view Gazette() {
 fn save_picture(village: Village) {
   picture = await document.element("canvas#sky").blob("image/png") else return
   Files.download(File([picture], "smoke-over-{village.name}.png"))
+}
+
+view NewBest() {
+  " " <mark>"New best"</mark>
 }
 
 view Award(rosette: Rosette, is_earned: Bool) {

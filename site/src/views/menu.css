@@ -26,6 +26,7 @@ h1 em {
 .village strong { display: block; font: bold 1.15em var(--font-heading) }
 .village small { display: flex; align-items: center; gap: 0.3em }
 .best { display: flex; font-size: 1.15em }
+.best-fee { font-weight: bold; line-height: 1.1; color: var(--ink) }
 .faces { display: flex; gap: 0.15em }
 .terms { text-align: center; font-size: 0.9em }
 .choices { display: grid; grid-template-columns: 1fr auto; gap: 0.4em }

@@ -42,10 +42,13 @@ pub view Menu() {
 }
 
 view VillageButton(village: Village, is_chosen: Bool) {
+  live best_fee = logbook.best_fee_at(village)
+
   <button class="plain village" aria-pressed={is_chosen} on.click={game.show_menu(village)}>
     <span>
       <strong>{village.title}</strong>
       <small><Best rosettes={logbook.best_at(village)}/>{village.weather}</small>
+      if @best_fee > 0 { <small class="best-fee">"Best fee {@best_fee.with_commas()}"</small> }
     </span>
     <span class="faces">
       for mascot in mascots_of(village) { <Portrait mascot={mascot}/> }
