@@ -1,6 +1,7 @@
 import ./game
 import ./input
 import ./views/boards { Announcement, CountBoard, CrowdBoard }
+import ./views/briefing { Briefing }
 import ./views/cockpit { Cockpit, PauseDialog }
 import ./views/gazette { Gazette }
 import ./views/menu { Menu }
@@ -39,7 +40,7 @@ view Page() {
     <Sky/>
     if game.phase == :landed { <Gazette/> }
     if game.phase == :menu {
-      <Menu/>
+      if game.tour is some(tour) { <Briefing tour={tour}/> } else { <Menu/> }
     } else {
       <CountBoard/>
       <CrowdBoard/>

@@ -1,10 +1,11 @@
-// The flight that's on screen, and who is flying it.
+// The flight that's on screen, who is flying it, and any tour that it's part of.
 import ./input
 import ./logbook
 import ./rules/autopilot { Autopilot }
 import ./rules/flight { Flight }
 import ./rules/rosettes { earned_by }
 import ./rules/ticks { tick_seconds, ticks_per_second }
+import ./rules/tour { Tour }
 import ./rules/villages { Village }
 import ./sound
 
@@ -19,6 +20,9 @@ pub type Phase = menu | flying | paused | landed
 pub var phase = Phase.menu
 pub var flight = new_flight(:puddle)
 var autopilot = Autopilot()
+
+// While there's a tour, its briefing for the next village takes the menu's place.
+pub var tour: Tour? = none
 
 pub live is_in_flight = @phase is :flying | :paused
 
@@ -50,7 +54,22 @@ task drone {
   sound.run_engine(@engine_speed, @engine_loudness)
 }
 
+// This ends any tour.
 pub fn show_menu(village: Village) {
+  @tour = none
+  start_display(village)
+}
+
+pub fn start_tour() {
+  @tour = Tour()
+  show_briefing()
+}
+
+pub fn show_briefing() {
+  if @tour?.next_village() is some(village) { start_display(village) }
+}
+
+fn start_display(village: Village) {
   @phase = :menu
   @flight = new_flight(village)
   @autopilot = Autopilot()
@@ -106,12 +125,13 @@ fn land() {
   @phase = :landed
   @seconds_cheered = 0.0
   @is_best_fee = logbook.record(@flight.village, earned_by(@flight).size, @flight.fee.total())
+  if edit @tour is some(tour) { tour.add(@flight) }
   if @flight.crowds_pick() is some(pick) { sound.strike_up_band(pick == @flight.leader()) }
 }
 
 fn tick_display() {
   @flight.tick(@autopilot.controls(@flight))
-  if @flight.is_over() { show_menu(@flight.village) }
+  if @flight.is_over() { start_display(@flight.village) }
 }
 
 fn new_flight(village: Village) -> Flight { Flight(village, Random.below(1_000_000)) }

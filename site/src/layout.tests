@@ -93,7 +93,7 @@ test "in any upright window from 280 by 568, every control is wholly in view" {
   if each(false, true) { tab.add_touch_screen() }
   tab.visit("/")
   tab.set_frame_rate(4)
-  expect_in_view_when_upright(tab, "button", 5)
+  expect_in_view_when_upright(tab, "button", 6)
 
   tab.click("Take off")
   expect_in_view_when_upright(tab, ".cockpit > *", 5)

@@ -5,6 +5,7 @@ import ../game
 import ../input
 import ../rules/flight { Trail }
 import ../sound
+import ./briefing { GiveUp }
 import ./goals { Goals }
 import ./menu { HowToFly }
 import ./sky { is_right_button }
@@ -61,8 +62,12 @@ pub view PauseDialog() {
     <HowToFly/>
     <div class="row">
       <button class="primary" autofocus on.click={game.resume()}>"Fly on"</button>
-      <button on.click={game.take_off(game.flight.village)}>"Start again"</button>
-      <button on.click={game.show_menu(game.flight.village)}>"Villages"</button>
+      if game.tour is none {
+        <button on.click={game.take_off(game.flight.village)}>"Start again"</button>
+        <button on.click={game.show_menu(game.flight.village)}>"Villages"</button>
+      } else {
+        <GiveUp/>
+      }
       <Goals/>
     </div>
   </Dialog>

@@ -28,6 +28,14 @@ mark {
   background: #ffc93c;
 }
 
+.tour { display: grid; gap: 0.15em; padding-top: 0.4em; border-top: 1px solid var(--rule) }
+.tour ol { justify-self: center; width: min(100%, 12em); line-height: 1.2 }
+.tour li { display: flex; justify-content: space-between; font-variant-numeric: tabular-nums }
+.rank { font-family: var(--font-heading); color: var(--primary) }
+
+/* A tour's figures take the room of the rosettes' goals. */
+.touring .rosettes small { display: none }
+
 /* The buttons stay in view while the rest of the paper scrolls. */
 .choices {
   position: sticky;
@@ -63,6 +71,7 @@ mark {
   .gazette { gap: 0.35em; padding: 0.7em; line-height: 1.2 }
   .kicker { padding-bottom: 0.2em }
   h1 { font-size: 1.5em }
+  .ranked #story { display: none }
   .choices { box-shadow: none }
   .choices > div > :global(button) { min-height: 3.2em }
 }

@@ -4,7 +4,9 @@ import icons { Icon }
 import ../game
 import ../rules/news { report }
 import ../rules/rosettes { Rosette }
+import ../rules/tour { Tour, rank_for }
 import ../rules/villages { Village }
+import ./briefing { GiveUp }
 import ./goals { Goals }
 import ./slip { SlipButton }
 
@@ -12,7 +14,7 @@ pub view Gazette() {
   live village = game.flight.village
   live article = report(game.flight)
 
-  <article class="gazette paper">
+  <article class="gazette paper" class.touring={game.tour is not none} class.ranked={game.tour?.is_finished() else false}>
     <p class="kicker">"The {@village.title} Gazette"</p>
     // Space may still be held for smoke, so the focus mustn't land on a button.
     <h1 tabindex="-1" autofocus>{@article.headline}</h1>
@@ -26,15 +28,9 @@ pub view Gazette() {
       "Fee " <strong>{game.flight.fee.total().with_noun("coin")}</strong>
       if game.is_best_fee { <NewBest/> }
     </p>
+    if game.tour is some(tour) { <TourReport tour={tour}/> }
     <div class="choices">
-      <div>
-        <button class="primary" on.click={game.take_off(@village)}>"Fly again"</button>
-        if game.flight.is_read_right() and Village.all.get(Int(@village) + 1) is some(next) {
-          <button on.click={game.show_menu(next)}>"Next village"</button>
-        } else {
-          <button on.click={game.show_menu(@village)}>"Villages"</button>
-        }
-      </div>
+      <div><WaysOn/></div>
       <div>
         <SlipButton/>
         <Goals/>
@@ -44,6 +40,46 @@ pub view Gazette() {
       </div>
     </div>
   </article>
+}
+
+view TourReport(tour: Tour) {
+  live coins = tour.total().with_noun("coin")
+
+  <section class="tour" aria-label="The county tour">
+    if tour.is_finished() {
+      <ol>
+        for at, fee in tour.fees key at {
+          <li>"{Village.all[at].title} " <span>{fee.with_commas()}</span></li>
+        }
+      </ol>
+      <p class="takings">"Tour " <strong>{@coins}</strong></p>
+      <p class="takings">"Rank " <strong class="rank">{rank_for(tour.total())}</strong></p>
+    } else {
+      <p class="takings">"Tour so far " <strong>{@coins}</strong></p>
+    }
+  </section>
+}
+
+view WaysOn() {
+  live village = game.flight.village
+
+  match game.tour {
+    none => {
+      <button class="primary" on.click={game.take_off(@village)}>"Fly again"</button>
+      if game.flight.is_read_right() and Village.all.get(Int(@village) + 1) is some(next) {
+        <button on.click={game.show_menu(next)}>"Next village"</button>
+      } else {
+        <button on.click={game.show_menu(@village)}>"Villages"</button>
+      }
+    }
+    some(tour) => if tour.next_village() is some(next) {
+      <button class="primary" on.click={game.show_briefing()}>"On to {next.title}"</button>
+      <GiveUp/>
+    } else {
+      <button class="primary" on.click={game.start_tour()}>"Tour again"</button>
+      <button on.click={game.show_menu(@village)}>"Villages"</button>
+    }
+  }
 }
 
 fn save_picture(village: Village) {

@@ -28,17 +28,22 @@ pub view Menu() {
           <VillageButton village={choice} is_chosen={choice == @village}/>
         }
       </div>
-      <p class="terms">
-        "The last box arrives with "
-        <strong>"{@village.final_seconds} seconds"</strong>
-        " of flying left."
-      </p>
+      <Terms village={@village}/>
       <div class="choices">
         <button class="primary" autofocus on.click={game.take_off(@village)}>"Take off"</button>
+        <button on.click={game.start_tour()}>"County tour"</button>
         <Goals/>
       </div>
     </div>
   </section>
+}
+
+pub view Terms(village: Village) {
+  <p class="terms">
+    "The last box arrives with "
+    <strong>"{village.final_seconds} seconds"</strong>
+    " of flying left."
+  </p>
 }
 
 view VillageButton(village: Village, is_chosen: Bool) {
@@ -48,7 +53,9 @@ view VillageButton(village: Village, is_chosen: Bool) {
     <span>
       <strong>{village.title}</strong>
       <small><Best rosettes={logbook.best_at(village)}/>{village.weather}</small>
-      if @best_fee > 0 { <small class="best-fee">"Best fee {@best_fee.with_commas()}"</small> }
+      if @best_fee > 0 {
+        <small class="best-fee">"Best fee {@best_fee.with_commas()}"</small>
+      }
     </span>
     <span class="faces">
       for mascot in mascots_of(village) { <Portrait mascot={mascot}/> }
