@@ -33,8 +33,9 @@ pub var seconds_cheered = 0.0
 // The flying time at which this flight's latest scoop was won.
 pub var scooped_at: F64? = none
 
-// Whether the flight that landed last beat its village's best fee.
+// Whether the flight that landed last beat its village's best fee, and finished the best tour.
 pub var is_best_fee = false
+pub var is_best_tour = false
 
 task open_menu { show_menu(:puddle) }
 
@@ -126,6 +127,7 @@ fn land() {
   @seconds_cheered = 0.0
   @is_best_fee = logbook.record(@flight.village, earned_by(@flight).size, @flight.fee.total())
   if edit @tour is some(tour) { tour.add(@flight) }
+  @is_best_tour = @tour is some(tour) and tour.is_finished() and logbook.record_tour(tour.total())
   if @flight.crowds_pick() is some(pick) { sound.strike_up_band(pick == @flight.leader()) }
 }
 

@@ -1,10 +1,10 @@
-// The most rosettes and the most coins that a flight has earned in each village, which are kept in
-// the browser.
+// The most rosettes and the most coins that a flight has earned in each village, and the best
+// tour's total, which are kept in the browser.
 import json { Json }
 import storage
 import ./rules/villages { Village }
 
-data Logbook { rosettes: Map<Text, Int> = Map(), fees: Map<Text, Int> = Map() }
+data Logbook { rosettes: Map<Text, Int> = Map(), fees: Map<Text, Int> = Map(), tour: Int = 0 }
 Logbook is Json
 
 fn Logbook.rosettes_at(self, village: Village) -> Int { @rosettes.get(village.name) else 0 }
@@ -18,6 +18,13 @@ fn Logbook.add_flight(edit self, village: Village, rosettes: Int, fee: Int) -> B
   is_best
 }
 
+// Returns whether the total is a new best.
+fn Logbook.add_tour(edit self, total: Int) -> Bool {
+  is_best = total > @tour
+  if is_best { @tour = total }
+  is_best
+}
+
 live saved = storage.slot("logbook", Logbook {})
 
 pub fn best_at(village: Village) -> Int { @saved.value.rosettes_at(village) }
@@ -25,7 +32,13 @@ pub fn best_at(village: Village) -> Int { @saved.value.rosettes_at(village) }
 // This is 0 until a flight there has earned something.
 pub fn best_fee_at(village: Village) -> Int { @saved.value.fee_at(village) }
 
+// This is 0 until a finished tour has earned something.
+pub live best_tour = @saved.value.tour
+
 // Returns whether the fee is a new best.
 pub fn record(village: Village, rosettes: Int, fee: Int) -> Bool {
   @saved.change(it => it.add_flight(village, rosettes, fee))
 }
+
+// Returns whether the total is a new best.
+pub fn record_tour(total: Int) -> Bool { @saved.change(it => it.add_tour(total)) }

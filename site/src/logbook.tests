@@ -12,6 +12,16 @@ test "a best fee is kept apart from the best rosettes, and has to be beaten" {
   expect (book.rosettes_at(:puddle), book.fee_at(:puddle), book.fee_at(:bramble)) == (3, 300, 0)
 }
 
+test "a best tour has to be beaten too, and by more than 0" {
+  var book = Logbook {}
+  expect not book.add_tour(0)
+  expect book.add_tour(1399)
+  expect book.add_tour(1400)
+  expect not book.add_tour(1400)
+  expect not book.add_tour(717)
+  expect book == Logbook { tour: 1400 }
+}
+
 fn open_with(logbook: Str) -> BrowserTab {
   tab = open_blank_tab()
   tab.store(:local, "logbook", logbook)
@@ -76,4 +86,9 @@ test "neither a flight that's started again nor the menu's display saves a fee" 
   tab.click("Villages")
   wait(75s)
   expect tab.texts(css(".best-fee")) == ["Best fee 30"] and tab.stored(:local, "logbook") == before
+}
+
+test "the menu gives the best tour with its rank" with test_tabs {
+  (total, shown) = each((1399, "1,399, Barnstormer"), (1400, "1,400, Skywriter"))
+  expect open_with("\{\"tour\":{total}}").texts(css("#best-tour")) == ["Best tour {shown}"]
 }

@@ -52,7 +52,7 @@ test "a tour flies each village once, whatever is cheered, and ends on its total
   wait(80s)
   expect tab.texts(css(".tour li")) == ["Little Puddle 84", "Upper Bramble 0", "Bluster Head 56"]
   expect tab.texts(css(".takings"))
-    == ["Fee 56 coins New best", "Tour 140 coins", "Rank Puddle Jumper"]
+    == ["Fee 56 coins New best", "Tour 140 coins New best", "Rank Puddle Jumper"]
   expect choices(tab) == ["Tour again", "Villages", "Pay slip", "Goals", "Save a picture"]
 
   tab.click("Tour again")
@@ -61,7 +61,11 @@ test "a tour flies each village once, whatever is cheered, and ends on its total
   wait(91s)
   expect tab.texts(css(".takings")) == ["Fee 0 coins", "Tour so far 0 coins"]
   tab.click("Give up the tour")
-  expect tab.texts(css(".best-fee")) == ["Best fee 84", "Best fee 56"]
+  for _ in 0..2 {
+    expect tab.texts(css(".best-fee, #best-tour"))
+      == ["Best fee 84", "Best fee 56", "Best tour 140, Puddle Jumper"]
+    tab.reload()
+  }
 }
 
 test "a briefing waits for longer than the display behind it lasts, and saves nothing" {
@@ -91,7 +95,7 @@ test "giving up or reloading ends a tour, and keeps just its finished flights' b
   expect choices(tab) == ["Fly on", "Give up the tour", "Goals"]
   if each(false, true) { tab.reload() } else { tab.click("Give up the tour") }
   expect tab.texts(css(".village:first-child .best-fee")) == ["Best fee 84"]
-  expect tab.count(css(".best-fee")) == 1
+  expect tab.count(css(".best-fee")) == 1 and tab.count(css("#best-tour")) == 0
 
   tab.set_frame_rate(4)
   tab.click("Take off")

@@ -52,7 +52,10 @@ view TourReport(tour: Tour) {
           <li>"{Village.all[at].title} " <span>{fee.with_commas()}</span></li>
         }
       </ol>
-      <p class="takings">"Tour " <strong>{@coins}</strong></p>
+      <p class="takings">
+        "Tour " <strong>{@coins}</strong>
+        if game.is_best_tour { <NewBest/> }
+      </p>
       <p class="takings">"Rank " <strong class="rank">{rank_for(tour.total())}</strong></p>
     } else {
       <p class="takings">"Tour so far " <strong>{@coins}</strong></p>

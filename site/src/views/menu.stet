@@ -3,6 +3,7 @@ import icons { Icon }
 import ../game
 import ../logbook
 import ../rules/rosettes { Rosette }
+import ../rules/tour { rank_for }
 import ../rules/villages { Village, mascots_of }
 import ./goals { Goals }
 import ./portrait { Portrait }
@@ -34,6 +35,12 @@ pub view Menu() {
         <button on.click={game.start_tour()}>"County tour"</button>
         <Goals/>
       </div>
+      if logbook.best_tour > 0 {
+        <p class="terms" id="best-tour">
+          "Best tour "
+          <strong>"{logbook.best_tour.with_commas()}, {rank_for(logbook.best_tour)}"</strong>
+        </p>
+      }
     </div>
   </section>
 }
