@@ -132,7 +132,7 @@ dialog.paper { display: grid; gap: 1em }
   main:not(.at-menu) { font-size: min(1.9vw, 3.6vh) }
 }
 
-/* On a phone that's on its side, the poster's two halves go side by side. */
-@media (max-height: 480px) and (min-width: 560px) {
+/* In a short window, the poster's two halves go side by side. */
+@media (max-height: 579px) and (min-width: 560px) {
   .poster { grid-auto-flow: column; grid-auto-columns: 1fr; width: 48em }
 }

@@ -50,9 +50,11 @@ mark {
 .choices > div { flex: 1 1 auto; display: flex; gap: inherit }
 .choices > div > :global(button) { flex: 1 1 auto; padding: 0.2em 0.4em; line-height: 1.1; white-space: normal }
 
-@media (max-aspect-ratio: 1), (max-height: 420px) {
+@media (max-aspect-ratio: 1) {
   .gazette { gap: 0.5em }
   h1 { font-size: 1.8em }
+  .tour ol { display: flex; justify-content: space-around; width: min(100%, 30em) }
+  .tour li { flex-direction: column; align-items: center }
 }
 
 /* Where there's no room for the goals, they're left to the Goals button. */
@@ -66,12 +68,17 @@ mark {
   .rosettes li { flex-direction: column; gap: 0; font-size: 0.8em }
 }
 
-/* On a small phone, all of the paper still has to show at once. */
-@media (max-height: 420px), (max-aspect-ratio: 1) and (max-height: 640px) {
+/* In a small window, all of the paper still has to show at once. */
+@media (max-height: 579px), (max-aspect-ratio: 1) and (max-height: 740px) {
   .gazette { gap: 0.35em; padding: 0.7em; line-height: 1.2 }
   .kicker { padding-bottom: 0.2em }
   h1 { font-size: 1.5em }
-  .ranked #story { display: none }
   .choices { box-shadow: none }
   .choices > div > :global(button) { min-height: 3.2em }
+}
+
+/* On a small phone, the story is set smaller, and gives way to a finished tour's figures. */
+@media (max-height: 420px), (max-aspect-ratio: 1) and (max-height: 640px) {
+  #story { font-size: 0.95em }
+  .ranked #story { display: none }
 }
