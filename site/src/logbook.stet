@@ -12,6 +12,16 @@ fn Logbook.fee_at(self, village: Village) -> Int { @fees.get(village.name) else 
 
 // Returns whether the fee is a new best.
 fn Logbook.add_flight(edit self, village: Village, rosettes: Int, fee: Int) -> Bool {
+  claim result == (fee > old @fee_at(village))
+  claim @fee_at(village) == max(fee, old @fee_at(village))
+  claim @rosettes_at(village) == max(rosettes, old @rosettes_at(village))
+
+  // No other best is touched.
+  claim @tour == old @tour and every other: Village {
+    other == village
+      or (@fee_at(other) == old @fee_at(other) and @rosettes_at(other) == old @rosettes_at(other))
+  }
+
   is_best = fee > @fee_at(village)
   if is_best { @fees[village.name] = fee }
   @rosettes[village.name] = max(rosettes, @rosettes_at(village))
@@ -20,6 +30,9 @@ fn Logbook.add_flight(edit self, village: Village, rosettes: Int, fee: Int) -> B
 
 // Returns whether the total is a new best.
 fn Logbook.add_tour(edit self, total: Int) -> Bool {
+  claim result == (total > old @tour)
+  claim identical(self, Logbook { ..old self, tour: max(total, old @tour) })
+
   is_best = total > @tour
   if is_best { @tour = total }
   is_best

@@ -24,13 +24,20 @@ pub type Fee {
 pub fn Fee.new(first_leader: Candidate) -> Fee { Fee { rows: [Row { leader: first_leader }] } }
 
 pub fn Fee.latest_row(self) -> Row { @rows[@rows.size - 1] }
-pub fn Fee.wages(self) -> Int { @rows.sum(row => row.wages) }
+fn Fee.wages(self) -> Int { @rows.sum(row => row.wages) }
 pub fn Fee.scoops(self) -> Int { @rows.sum(row => row.scoop) }
 
 pub fn Fee.total(self) -> Int {
   claim result == @rows.sum(row => row.wages) + @rows.sum(row => row.scoop) + @cheer
 
   @wages() + @scoops() + @cheer
+}
+
+// Whether the latest box changed the leader, and none of its seconds has paid yet.
+pub spec fn Fee.awaits_new_letter(self) -> Bool {
+  @rows.size > 1
+    and @rows[@rows.size - 2].leader != @latest_row().leader
+    and @latest_row().wages == 0
 }
 
 // A second that ends as a box arrives has to be paid before that box is opened.

@@ -41,10 +41,46 @@ pub type Flight {
   claim every puff in @smoke.puffs { is_in_writing_area(puff.position) }
   // The plane stays in the sky, and never hits the village.
   claim is_in_sky(@plane.position)
+  claim is_in_step(@fee, @count)
+
+// The pay slip has a row for each opened box, an open scoop shows what's left of its ten seconds,
+// and there's no cheer until time is up.
+spec fn is_in_step(fee: Fee, count: Count) -> Bool {
+  seconds_since_box = count.ticks_flown / ticks_per_second - 15 * (count.opened - 1)
+  fee.rows.size == count.opened
+    and fee.latest_row().leader == count.leader()
+    and fee.scoop_seconds_left
+      == (if fee.awaits_new_letter() { max(0, 10 - seconds_since_box) } else { 0 })
+    and (count.is_over() or fee.cheer == 0)
+}
+
+// Whether a tick, which ended with this count and this reading, was paid just what it earned.
+spec fn is_paid_exactly(before: Fee, after: Fee, count: Count, reading: Reading) -> Bool {
+  (box, row) = (before.rows.size - 1, before.latest_row())
+  percent = reading.matches[row.leader]
+  is_right = reading.pick == row.leader and percent >= 40
+  has_second_ended = count.ticks_flown % ticks_per_second == 0
+  is_in_time = count.ticks_flown <= (15 * box + 10) * ticks_per_second
+
+  wages = if has_second_ended and is_right { percent / 10 } else { 0 }
+  scoop = if wages > 0 and before.awaits_new_letter() and is_in_time { 50 } else { 0 }
+  cheer = if count.is_over() and is_right { 2 * percent } else { 0 }
+
+  after.rows.size > box
+    and after.rows[..box] == before.rows[..box]
+    and after.rows[box].leader == row.leader
+    and after.rows[box].wages == row.wages + wages
+    and after.rows[box].scoop == row.scoop + scoop
+    and (every fresh in after.rows[box + 1..] { fresh.wages == 0 and fresh.scoop == 0 })
+    and after.cheer == cheer
+    and after.total() == before.total() + wages + scoop + cheer
+    and after.latest_wages == (if has_second_ended { wages } else { before.latest_wages })
+}
 
 pub fn Flight.new(village: Village, seed: Int) -> Flight {
   claim result.village == village and result.count.ticks_flown == 0
   claim result.smoke.puffs.is_empty() and result.smoke.stroke_end is none
+  claim result.fee.total() == 0
 
   count = Count(fill_boxes(seed), village.final_seconds)
   Flight { village, count, fee: Fee(count.leader()) }
@@ -73,6 +109,13 @@ pub fn Flight.crowds_pick(self) -> Mascot? {
 // Whether the smoke matches none of the village's initials by as much as 40%.
 pub spec fn Flight.is_illegible(self) -> Bool {
   every mascot in mascots_of(@village) { likeness(@smoke.places(), dots_of(mascot)) < 40 }
+}
+
+// Whether the smoke matches this initial by 40% or more, and no other by more.
+spec fn Flight.spells(self, mascot: Mascot) -> Bool {
+  percent = likeness(@smoke.places(), dots_of(mascot))
+  percent >= 40
+    and every rival in mascots_of(@village) { likeness(@smoke.places(), dots_of(rival)) <= percent }
 }
 
 // The pilot is never told to write a name that's only level with another on the board.
@@ -140,9 +183,16 @@ pub fn Flight.tick(edit self, controls: Controls) {
     @bulletins.count(was_right => was_right) == (old @bulletins).count(was_right => was_right)
   }
 
-  // Once time is up, no more flying can change the smoke or the cheer.
+  claim old @is_over() or is_paid_exactly(old @fee, @fee, @count, @reading)
+
+  // The fee never falls, and rises only while the smoke is the leader's letter: no guess, and no
+  // less like it than like any other.
+  claim @fee.total() >= old @fee.total()
+  claim @fee.total() == old @fee.total() or @spells(old @leader())
+
+  // Once time is up, no more flying can change the smoke, the cheer or the fee.
   claim if old @is_over() {
-    identical(@smoke.puffs, old @smoke.puffs) and @reading == old @reading
+    identical(@smoke.puffs, old @smoke.puffs) and @reading == old @reading and @fee == old @fee
   }
 
   @smoke.fade_wisps()

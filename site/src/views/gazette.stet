@@ -14,7 +14,11 @@ pub view Gazette() {
   live village = game.flight.village
   live article = report(game.flight)
 
-  <article class="gazette paper" class.touring={game.tour is not none} class.ranked={game.tour?.is_finished() else false}>
+  <article
+    class="gazette paper"
+    class.touring={game.tour is not none}
+    class.ranked={game.tour?.is_finished() else false}
+  >
     <p class="kicker">"The {@village.title} Gazette"</p>
     // Space may still be held for smoke, so the focus mustn't land on a button.
     <h1 tabindex="-1" autofocus>{@article.headline}</h1>
