@@ -1,6 +1,6 @@
 # Results in Colored Smoke
 
-A skywriting game on a 2D canvas. A village is choosing a mascot, and you're the pilot who writes the leader's initial in the sky. Five ballot boxes are opened, 15 seconds apart, and the lead keeps changing. Scrub out the strokes that no longer belong, add the ones that do, and mend what the wind has bent. When time is up, the crowd cheers for whichever letter it can read.
+A skywriting game on a 2D canvas. A village is choosing a mascot, and you're the pilot who writes the leader's initial in the sky. Five ballot boxes are opened, 15 seconds apart, and the lead keeps changing. Scrub out the strokes that no longer belong, add the ones that do, and mend what the wind has bent. When time is up, the crowd cheers for whichever letter it can read. You're paid for keeping up with the count, in one village or on a tour of all three.
 
 It's written in Stet, whose pages are experimental. It has only been tried in Chromium. The smallest windows that it's meant for are 280 by 568 upright, and 568 by 320 on its side. In a smaller one, such as 360 by 375, the guide is tiny.
 
@@ -20,7 +20,7 @@ The mouse steers and lays smoke over the boards too, in any shape of window. A l
 
 Write over the dots, and scrub the crosses. A climb costs speed and a long one stalls, so dive first. Escape pauses, and so does leaving the tab. At the edge of the airspace, the plane turns back by itself. While it's off the screen or behind a panel, a marker points to it.
 
-Smoke stays only in the **writing area**, which is the same on every screen. Where a letter is 440 tall, it goes 360 to each side of the guide's middle, and 300 above and below. Smoke that's laid outside it, or blown out of it, thins away as scrubbed smoke does, and isn't read. The area has a faint outline during a flight. Then and on the last screen it's all in view, clear of the boards, levers, announcement and paper. To make room, a wide window shrinks the scene if it has to, and a short upright phone slides it down and keeps the guide's size.
+Smoke stays only in the **writing area**, which is the same on every screen. Where a letter is 440 tall, it goes 360 to each side of the guide's middle, and 300 above and below. Smoke that's laid outside it, or blown out of it, thins away as scrubbed smoke does, and isn't read. The area has a faint outline during a flight. Then and on the last screen it's all in view, clear of the boards, levers, fee, announcement and paper. To make room, a wide window shrinks the scene if it has to, and a short upright phone slides it down and keeps the guide's size.
 
 | Village | Initials | Wind | Time left at the last box |
 |-|-|-|-|
@@ -36,7 +36,7 @@ The crowd cheers for its best match however poor that is, but a pick with a matc
 | Town crier | The crowd picks the leader at 40% or more, just before three or more of the boxes. It's kept even if the flight ends on a guess |
 | Copperplate | The winner is cheered with a match of 80% or more |
 
-On every screen, a Goals button on the menu, in a pause and at the end brings these up. The last screen offers Next village only with True result, but any village can be chosen from the menu.
+On every screen, a Goals button on the menu, in a pause and at the end brings these up. After a single flight, the last screen offers Next village only with True result, but any village can be chosen from the menu.
 
 ## The fee
 
@@ -50,7 +50,9 @@ Every flight earns coins, in three ways.
 
 The fee is always exactly the wages, scoops and cheer earned so far. It never falls, and no guess or wrong letter earns a coin.
 
-In flight, a panel shows the fee, what the latest second paid, how long an open scoop has left, and how many boxes have counted toward Town crier. The last screen gives the fee and a pay slip, which a small window keeps behind a button. Goals explains the pay too.
+In flight, a panel shows the fee, what the latest second paid, how long an open scoop has left, and how many boxes have counted toward Town crier. A scoop that's won turns gold there until the next box, with a chime, and the crowd tosses coins below the writing area. With reduced motion, nothing flashes and no coins are tossed.
+
+The last screen gives the fee and a pay slip, which is behind a button in a window under 600 wide or 580 tall. Goals explains the pay too.
 
 The browser remembers each village's best fee, apart from its best rosettes, and the menu shows it. A finished flight that beats it says "New best". Equaling it doesn't, nor does 0. A flight that's left unfinished saves nothing, and nor does the display behind the menu.
 
@@ -60,7 +62,7 @@ County tour, on the menu, is Little Puddle, Upper Bramble and Bluster Head, in t
 
 No flight of a tour can be flown again. Give up the tour, which is offered before a flight, in a pause and between flights, returns to the menu. That or a reload ends the tour, which then sets no best tour. Its finished flights still count toward their villages' bests.
 
-After Bluster Head, the paper gives the three fees, their total and a rank: Puddle Jumper under 600, Barnstormer from 600, Skywriter from 1,400 and County Ace from 2,200. The best finished tour is remembered like a best fee, and the menu shows it with its rank.
+After Bluster Head, the paper gives the three fees, their total and a rank: Puddle Jumper under 600, Barnstormer from 600, Skywriter from 1,400 and County Ace from 2,200. On a small phone, those take the place of the paper's story. The best finished tour is remembered like a best fee, and the menu shows it with its rank.
 
 ## How the crowd reads
 
@@ -74,7 +76,7 @@ Smoke and letter are on each other in full within 18, and that credit falls even
 
 ## What's proved
 
-These hold for every election and every way of flying. The claims are in site/src/rules. They start from the controls that a flight is given and end at its state, so they don't cover the keys, the mouse or what's drawn.
+These hold for every election and every way of flying. The claims are in site/src/rules and site/src/logbook.stet. They start from the controls that a flight is given and end at its state, so they don't cover the keys, the mouse or what's drawn.
 
 - **The crowd cheers for the letter that best matches the remaining smoke,** whoever won, and a tie goes to the earlier name. It cheers for nobody only if no smoke is left. It reads the sky in the same way twice a second during the flight. The formula for a match, and the letters' shapes, are only tested.
 - **The crowd looks past nothing but dabs.** It's shown every puff, and leaves out only whole runs of at most 14 puffs, more than 62 from all the smoke that it reads. They're never more than a twentieth of the smoke, and cost each letter one point, down to none. The rest is matched with no puff added or repeated. That it does look past dabs when it can, outermost first, is only tested.
@@ -85,9 +87,13 @@ These hold for every election and every way of flying. The claims are in site/sr
 - **Scrub removes every puff within 46 of the plane,** and no other.
 - **All the smoke is in the writing area, and a puff that's there stays until you scrub it or the wind blows it out.** The area's edges are as given above. Only the wind moves a puff, but how it does so is only tested.
 - Each run of smoke that the guide finds to be stray is given a cross. Finding those runs, and drawing the crosses, is only tested.
-- Once time is up, nothing changes the smoke or the cheer.
+- Once time is up, nothing changes the smoke, the cheer or the fee.
 - **The plane stays in the sky:** less than 520 to each side of the guide's middle, 420 above and 440 below. That's so because its place is checked on every tick, and held inside those limits. That it turns back by itself, and is hardly ever held, is only tested. The very fastest dives do skim the bottom.
 - **No guess counts toward a rosette.** A finished flight earns each one just when it meets the goal in the table above. What the board and the paper say of a guess, and when Next village is offered, are only tested.
+- **The fee is exactly the wages, scoops and cheer earned so far.** It starts at 0, and each tick adds just what the table above says, to the right box's row. The time that an open scoop has left is right too. That a pause stops the flight, and so the pay, is only tested.
+- **The fee never falls, and no guess or wrong letter earns a coin.** It rises only when the smoke matches the leader's initial by 40% or more, and no other by more.
+- **A tour's total is exactly the fees of the finished flights that it's given, each counted once,** with the villages in order. That the page gives it each flight, that giving up or a reload ends it, and its rank, are only tested.
+- **Recording a flight or a tour never lowers a best, and changes no other.** It's a new best just when it beats the old one. When the page records one, and that the browser keeps it, are only tested.
 
 Every distance here is measured by one function, which is only tested. Indexes and sums that the compiler can't prove safe are checked at run time. The proofs say nothing of a flight that fails such a check or hangs, and that none does is only tested.
 
@@ -101,7 +107,9 @@ Every distance here is measured by one function, which is only tested. Indexes a
 - The writing area has room for each letter to drift until time is up, and the wash reaches all over it. It's in view on fifteen sizes of screen, at the first box, the last and the end.
 - Every control is wholly in view in twenty upright windows, from 280 by 568 up: on the menu, in flight, in a pause and at the end.
 - Each village has the initials and the time in the table above, and can be won, by the autopilot that flies behind the menu.
-- The announcements, the paper's report, and remembering the rosettes. Their goals are a tap away on the same fifteen screens.
+- Whole flights are paid as a plain model of "The fee" says. The page shows the fee, the pay slip, the bests and the tour, and still reads rosettes that were saved before there were fees.
+- A whole tour can be flown by touch. Its briefings, papers and pay slips, and the menu, fit without scrolling or overlapping in some twenty windows. The panels in flight do so in twelve small ones.
+- The announcements, the paper's report, and remembering the rosettes. Their goals, and the pay, are a tap away on the same fifteen screens.
 - With reduced motion, the menu and the last screen hold still, and the last keeps no scrubbed smoke.
 - The page: its keys, held or pressed, both mouse buttons and touch, pausing, the plane's marker, and what the boards and the canvas show. The mouse is tried over each panel and button, in wide and tall windows. A page test can hold only the left button, so test/right_button.py drives Chromium for the right one.
 
@@ -111,9 +119,9 @@ No test covers how the sound sounds.
 
 In site/src, rules/ has the game, with no vars or views. scene/ paints the canvas, views/ has the markup, and game.stet and input.stet have the state.
 
-The page uses Stet's look, icons, dialog and popover. It leaves out four other parts:
+The page uses Stet's look, icons, dialog and popover, and extra/data_table for the pay slip. It leaves out these parts:
 
 - widgets/tooltips needs a pointer that rests or the keyboard's focus, and the goals have to be found by touch.
 - widgets/shortcuts runs a command for a press, and these keys are held.
-- widgets/toasts go away by themselves, and an announcement has to stay until the next box.
-- extra/data_table is for rows to sort and filter, and the boards are bar charts in a fixed order.
+- widgets/toasts go away by themselves, and an announcement has to stay until the next box. A toast for a scoop would lie over the levers.
+- extra/data_table isn't used for the boards, which are bar charts, or for a tour's three fees, which are a list that goes across or down as there's room.

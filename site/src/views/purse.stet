@@ -13,7 +13,7 @@ pub view Purse() {
       <small>"Fee"</small>
       <span>
         <strong id="fee">{@fee.total().with_commas()}</strong>
-        <span id="wages" class.success={@fee.latest_wages > 0} title="From the latest second">
+        <span id="wages" class.success={@fee.latest_wages > 0}>
           if @fee.latest_wages > 0 { "+{@fee.latest_wages}" } else { "no pay" }
         </span>
       </span>
