@@ -43,15 +43,18 @@ pub type Flight {
   claim is_in_sky(@plane.position)
   claim is_in_step(@fee, @count)
 
-// The pay slip has a row for each opened box, an open scoop shows what's left of its ten seconds,
-// and there's no cheer until time is up.
+// The pay slip has a row for each opened box, and there's no cheer until time is up.
 spec fn is_in_step(fee: Fee, count: Count) -> Bool {
-  seconds_since_box = count.ticks_flown / ticks_per_second - 15 * (count.opened - 1)
   fee.rows.size == count.opened
     and fee.latest_row().leader == count.leader()
-    and fee.scoop_seconds_left
-      == (if fee.awaits_new_letter() { max(0, 10 - seconds_since_box) } else { 0 })
+    and is_scoop_timed(fee, count.ticks_flown)
     and (count.is_over() or fee.cheer == 0)
+}
+
+// An open scoop has what's left of the ten seconds after its box.
+spec fn is_scoop_timed(fee: Fee, ticks_flown: Int) -> Bool {
+  seconds_since_box = ticks_flown / ticks_per_second - 15 * (fee.rows.size - 1)
+  fee.scoop_seconds_left == if fee.awaits_new_letter() { max(0, 10 - seconds_since_box) } else { 0 }
 }
 
 // Whether a tick, which ended with this count and this reading, was paid just what it earned.
@@ -205,6 +208,14 @@ pub fn Flight.tick(edit self, controls: Controls) {
   @plane.tick(controls.stick)
   @trail = controls.trail
   leave_trail(edit @smoke, @plane, @trail, @count.leader())
+
+  // Settling the trail here spares the prover a long search through each way that a tick can end.
+  prove identical(@smoke.puffs, match controls.trail {
+    :clear => old @smoke.puffs
+    :smoke => old @smoke.puffs + (old @smoke).puffs_up_to(@plane.tail(), old @count.leader())
+    :wash => (old @smoke.puffs).filter(puff => not puff.is_in_wash(@plane.position))
+  })
+
   @smoke.drift(@village.wind, @count.seconds_flown())
   @smoke.thin_outside_area()
 
@@ -221,6 +232,12 @@ pub fn Flight.tick(edit self, controls: Controls) {
 
 // Brings the fee up to date with a count that has just ticked.
 fn pay(edit fee: Fee, count: Count, reading: Reading) {
+  proved require count.ticks_flown > 0 and fee.cheer == 0
+  proved require fee.rows.size == min(5, 1 + (count.ticks_flown - 1) / (15 * ticks_per_second))
+  proved require fee.rows.size < count.opened or fee.latest_row().leader == count.leader()
+  proved require is_scoop_timed(fee, count.ticks_flown - 1)
+  claim is_in_step(fee, count) and is_paid_exactly(old fee, fee, count, reading)
+
   if count.ticks_flown % ticks_per_second == 0 { fee.pay_second(reading) }
   if count.opened > fee.rows.size { fee.open_box(count.leader()) }
   if count.is_over() { fee.pay_cheer(reading) }
