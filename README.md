@@ -1,12 +1,16 @@
 # Results in Colored Smoke
 
-A skywriting game on a 2D canvas. A village is choosing a mascot, and you're the pilot who writes the leader's initial in the sky. Five ballot boxes are opened, 15 seconds apart, and the lead keeps changing. Scrub out the strokes that no longer belong, add the ones that do, and mend what the wind has bent. When time is up, the crowd cheers for whichever letter it can read. You're paid for keeping up with the count, in one village or on a tour of all three.
+A skywriting game on a 2D canvas. A village is choosing a mascot, and you're the pilot who writes the leader's initial in the sky. Five ballot boxes are opened, 15 seconds apart, and the lead keeps changing. Scrub out the strokes that no longer belong, add the ones that do, and mend what the wind has bent. When time is up, or you land, the crowd cheers for whichever letter it can read. You're paid for keeping up with the count, in one village or on a tour of all three.
 
 It's written in Stet, whose pages are experimental. It has only been tried in Chromium. The smallest windows that it's meant for are 280 by 568 upright, and 568 by 320 on its side. In a smaller one, such as 360 by 375, the guide is tiny.
 
     stet run --watch      # serves the page, and needs Node 22.15 or later
     stet test --scripts   # the page tests need Chromium, and the script needs Python 3 too
     stet prove
+
+## An open question
+
+**Should a pilot be able to land before the last box?** The ticket that asked for Land now doesn't say, and all its cases land after that box. But SPEC.md has the last box arrive with a stated time left to fly, and no flight may end with a box still shut, since there would be no winner to cheer. So for now, landing is refused until the last box is in.
 
 ## How to fly
 
@@ -55,6 +59,14 @@ In flight, a panel shows the fee, what the latest second paid, how long an open 
 The last screen gives the fee and a pay slip, which is behind a button in a window under 600 wide or 580 tall. Goals explains the pay too.
 
 The browser remembers each village's best fee, apart from its best rosettes, and the menu shows it. A finished flight that beats it says "New best". Equaling it doesn't, nor does 0. A flight that's left unfinished saves nothing, and nor does the display behind the menu.
+
+## Landing early
+
+Once the last box is in, Land now in the pause ends the flight, with no question asked, on a tour too. So does L, paused or not. Until then the button is disabled, the pause says why, and L does nothing. Nor does L do anything on the menu, in a briefing or on the last screen, and with Ctrl, Alt or Meta it's left to the browser. Like the other keys it goes by its place on the keyboard, and holding it counts as one press.
+
+The crowd reads the smoke afresh, just as it was left, and the usual last screen follows. You keep the wages and scoops that you've earned, and True result pays its cheer. A second that was only begun pays nothing, nor do those that were skipped, and an open scoop is lost. Goals says so too.
+
+The clock stops where it was, and the paper adds its figure, as in "Landed with 12 seconds to spare". A flight that runs out of time has no such line. A landed flight is a finished one, so it counts toward the village's bests and the tour.
 
 ## The county tour
 
