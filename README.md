@@ -131,9 +131,9 @@ No test covers how the sound sounds.
 
 In site/src, rules/ has the game, with no vars or views. scene/ paints the canvas, views/ has the markup, and game.stet and input.stet have the state.
 
-The page uses Stet's look, icons, dialog and popover, and extra/data_table for the pay slip. It leaves out these parts:
+The page uses Stet's look, icons, dialog and popover. It leaves out these parts:
 
 - widgets/tooltips needs a pointer that rests or the keyboard's focus, and the goals have to be found by touch.
 - widgets/shortcuts runs a command for a press, and these keys are held.
 - widgets/toasts go away by themselves, and an announcement has to stay until the next box. A toast for a scoop would lie over the levers.
-- extra/data_table isn't used for the boards, which are bar charts, or for a tour's three fees, which are a list that goes across or down as there's room.
+- extra/data_table waives a safeguard against injected text (`markup.attribute_text`), and adds a third to the download, so the pay slip is a plain table. package.stet refuses any such waiver.
