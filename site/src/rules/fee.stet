@@ -60,6 +60,8 @@ pub fn Fee.open_box(edit self, leader: Candidate) {
   @rows.push(Row { leader })
 }
 
+pub fn Fee.close_scoop(edit self) { @scoop_seconds_left = 0 }
+
 pub fn Fee.pay_cheer(edit self, reading: Reading) {
   winner = @latest_row().leader
   if reading.makes_out(winner) { @cheer = 2 * reading.matches[winner] }

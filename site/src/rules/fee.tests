@@ -1,5 +1,6 @@
 import ./autopilot { Autopilot, flown }
-import ./flight { Controls, Flight, straight_line }
+import ./crowd { read_sky }
+import ./flight { Controls, Flight, landed, straight_line }
 import ./villages { Village }
 
 const cow: Candidate = 0
@@ -80,18 +81,19 @@ test "once time is up, the fee doesn't move" {
   expect fee.latest_wages > 0 and fee.cheer > 0 and flight.fee == fee
 }
 
-// A plain model, from the ticket's words. It has the leader after each box, and the reading at the
-// end of each second, and gives each box's wages and scoop, and then the cheer.
-fn modeled(leaders: [Candidate], readings: [Reading]) -> (List<Row>, Int) {
+// A plain model, from the ticket's words. It has the leader after each box, the reading at the end
+// of each second that was flown, and a reading of the smoke as it was left. It gives each box's
+// wages and scoop, and then the cheer.
+fn modeled(leaders: [Candidate], readings: [Reading], as_left: Reading) -> (List<Row>, Int) {
   var rows = List<Row>()
   for box, leader in leaders {
     own_seconds = readings[box * 15..if box == 4 { readings.size } else { box * 15 + 15 }]
     pay = own_seconds.map(reading => match_that_counts(reading, leader) / 10)
-    is_scoop = box > 0 and leaders[box - 1] != leader and pay[..10].sum() > 0
+    is_scoop = box > 0 and leaders[box - 1] != leader and pay[..min(10, pay.size)].sum() > 0
     rows.push(Row { leader, wages: pay.sum(), scoop: if is_scoop { 50 } else { 0 } })
   }
 
-  (rows, 2 * match_that_counts(readings[readings.size - 1], leaders[4]))
+  (rows, 2 * match_that_counts(as_left, leaders[4]))
 }
 
 fn match_that_counts(reading: Reading, leader: Candidate) -> Int {
@@ -109,5 +111,24 @@ test "whole flights are paid as a plain model says" {
   }
 
   expect flight.fee.total() > 0
-  expect (flight.fee.rows, flight.fee.cheer) == modeled(leaders, readings)
+  expect (flight.fee.rows, flight.fee.cheer)
+    == modeled(leaders, readings, readings[readings.size - 1])
+}
+
+test "a flight is paid as the model says, whenever after the last box it's landed" {
+  set_time_limit(2m)
+  var flight = Flight(each(Village.all), each(0..2)), pilot = Autopilot()
+  var leaders: List<Candidate> = [flight.count.leader()], readings = List<Reading>()
+  while not flight.is_over() {
+    // Steps of 23 ticks fall all through a second.
+    if leaders.size == 5 and flight.count.ticks_flown % 23 == 0 {
+      fee = landed(flight).fee
+      as_left = read_sky(flight.smoke.places(), flight.village)
+      expect (fee.rows, fee.cheer) == modeled(leaders, readings, as_left)
+    }
+
+    flight.tick(pilot.controls(flight))
+    if flight.count.ticks_flown % 60 == 0 { readings.push(flight.reading) }
+    if flight.count.opened > leaders.size { leaders.push(flight.count.leader()) }
+  }
 }

@@ -1,6 +1,6 @@
 // One flight over one village, from take-off to the crowd's cheer.
 import ./ballot { Candidate }
-import ./count { Count }
+import ./count { Count, box_count }
 import ./crowd { Reading, is_fair, read_sky }
 import ./election { fill_boxes, has_two_upsets, is_never_tied }
 import ./fee { Fee }
@@ -30,18 +30,32 @@ pub type Flight {
   pub readonly reading: Reading = Reading {},
   // For each box but the latest, whether the crowd made out its leader when the next one came.
   pub readonly bulletins: List<Bool> = [],
+  // Landing early stops the count's clock where it is.
+  pub readonly has_landed_early: Bool = false,
 }
   claim @count.final_seconds == @village.final_seconds
   claim @bulletins.size == @count.opened - 1
   // The lead is never tied, and changes at least twice.
   claim is_never_tied(@count.boxes) and has_two_upsets(@count.boxes)
   // The cheer goes to the letter that best matches the smoke that's left, whoever has won.
-  claim if @count.is_over() { is_fair(@reading, @smoke.places(), @village) }
+  claim if @is_over() { is_fair(@reading, @smoke.places(), @village) }
+  // No flight ends with a box still shut, even if it's landed early.
+  claim if @is_over() { @count.opened == 5 }
+  // A flight that ran out of time wasn't landed early.
+  claim not (@has_landed_early and @count.is_over())
   // All the smoke that there is to read is in the writing area.
   claim every puff in @smoke.puffs { is_in_writing_area(puff.position) }
   // The plane stays in the sky, and never hits the village.
   claim is_in_sky(@plane.position)
-  claim is_in_step(@fee, @count)
+  // Until the pilot lands, the fee keeps up with the count. After that, no scoop is open.
+  claim if @has_landed_early { @fee.scoop_seconds_left == 0 } else { is_in_step(@fee, @count) }
+  // However a flight ends, the fee has one cheer in it at most.
+  claim @fee.cheer == if @is_over() { cheer_for(@reading, @count.leader()) } else { 0 }
+
+spec fn cheer_for(reading: Reading, winner: Candidate) -> Int {
+  percent = reading.matches[winner]
+  if reading.pick == winner and percent >= 40 { 2 * percent } else { 0 }
+}
 
 // The pay slip has a row for each opened box, and there's no cheer until time is up.
 spec fn is_in_step(fee: Fee, count: Count) -> Bool {
@@ -83,7 +97,7 @@ spec fn is_paid_exactly(before: Fee, after: Fee, count: Count, reading: Reading)
 pub fn Flight.new(village: Village, seed: Int) -> Flight {
   claim result.village == village and result.count.ticks_flown == 0
   claim result.smoke.puffs.is_empty() and result.smoke.stroke_end is none
-  claim result.fee.total() == 0
+  claim result.fee.total() == 0 and not result.has_landed_early
 
   count = Count(fill_boxes(seed), village.final_seconds)
   Flight { village, count, fee: Fee(count.leader()) }
@@ -92,7 +106,10 @@ pub fn Flight.new(village: Village, seed: Int) -> Flight {
 pub fn Flight.mascot(self, candidate: Candidate) -> Mascot { mascots_of(@village)[candidate] }
 pub fn Flight.leader(self) -> Mascot { @mascot(@count.leader()) }
 pub fn Flight.is_read_right(self) -> Bool { @reading.makes_out(@count.leader()) }
-pub fn Flight.is_over(self) -> Bool { @count.is_over() }
+pub fn Flight.is_over(self) -> Bool { @count.is_over() or @has_landed_early }
+
+// There's no winner to cheer until the last box is in.
+pub fn Flight.can_land(self) -> Bool { @count.opened == box_count and not @is_over() }
 
 pub fn Flight.crowds_pick(self) -> Mascot? {
   // No mascot is passed over for one whose initial is less like the smoke.
@@ -128,7 +145,13 @@ pub proof fn leader_is_clear(flight: Flight, rival: Candidate) {
 }
 
 pub fn Flight.tick(edit self, controls: Controls) {
-  claim @count.ticks_left() == max(0, old @count.ticks_left() - 1)
+  claim @has_landed_early == old @has_landed_early
+  claim if @has_landed_early {
+    @count == old @count
+  } else {
+    @count.ticks_left() == max(0, old @count.ticks_left() - 1)
+  }
+
   claim @village == old @village and @count.boxes == old @count.boxes
 
   // Smoke appears only while Smoke is held, behind the plane and in the leader's color. Scrub takes
@@ -193,7 +216,8 @@ pub fn Flight.tick(edit self, controls: Controls) {
   claim @fee.total() >= old @fee.total()
   claim @fee.total() == old @fee.total() or @spells(old @leader())
 
-  // Once time is up, no more flying can change the smoke, the cheer or the fee.
+  // Once time is up or the pilot has landed, no more flying can change the smoke, the cheer or the
+  // fee.
   claim if old @is_over() {
     identical(@smoke.puffs, old @smoke.puffs) and @reading == old @reading and @fee == old @fee
   }
@@ -228,6 +252,39 @@ pub fn Flight.tick(edit self, controls: Controls) {
 
   if has_new_box { @bulletins.push(@reading.makes_out(leader_before)) }
   pay(edit @fee, @count, @reading)
+}
+
+// Ends the flight before time is up, if it can be ended.
+pub fn Flight.land_early(edit self) {
+  spec is_allowed = old @count.opened == 5 and old @count.ticks_left() > 0
+  claim @has_landed_early == is_allowed
+
+  // A landing that's refused changes nothing, and nor does a second one.
+  claim if not is_allowed or old @has_landed_early { identical(self, old self) }
+
+  // The smoke, the clock and the bulletins stay as the pilot left them.
+  claim identical(self, Flight {
+    ..old self,
+    reading: @reading,
+    fee: @fee,
+    has_landed_early: @has_landed_early,
+  })
+
+  // The wages and scoops are kept, and none is added for a second that wasn't flown to its end.
+  claim @fee.rows == old @fee.rows
+
+  // Landing never costs a coin that was earned, and earns none unless the smoke is the winner's
+  // letter.
+  claim @fee.total() >= old @fee.total()
+  claim @fee.total() == old @fee.total() or @spells(@leader())
+
+  if not @can_land() { return }
+
+  // The latest reading can be half a second old.
+  @reading = read_sky(@smoke.places(), @village)
+  @fee.close_scoop()
+  @fee.pay_cheer(@reading)
+  @has_landed_early = true
 }
 
 // Brings the fee up to date with a count that has just ticked.
