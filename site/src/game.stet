@@ -95,6 +95,12 @@ pub fn resume() {
   if @phase == :paused { @phase = :flying }
 }
 
+pub fn land_now() {
+  if not @is_in_flight or not @flight.can_land() { return }
+  @flight.land_early()
+  land()
+}
+
 pub fn advance(seconds: F64) {
   if @phase == :paused { return }
   if @phase == :landed { @seconds_cheered += seconds }

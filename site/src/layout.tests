@@ -98,7 +98,7 @@ test "in any upright window from 280 by 568, every control is wholly in view" {
   tab.click("Take off")
   expect_in_view_when_upright(tab, ".cockpit > *", 5)
   tab.click("Pause")
-  expect_in_view_when_upright(tab, "dialog button", 4)
+  expect_in_view_when_upright(tab, "dialog button", 5)
 
   tab.click("Fly on")
   tab.resize(320, 568)  // A small sky is quicker to paint.

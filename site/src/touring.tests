@@ -92,7 +92,7 @@ test "giving up or reloading ends a tour, and keeps just its finished flights' b
   wait(13s)
   expect tab.texts(css("#fee")) == ["56"]
   tab.click("Pause")
-  expect choices(tab) == ["Fly on", "Give up the tour", "Goals"]
+  expect choices(tab) == ["Fly on", "Land now", "Give up the tour", "Goals"]
   if each(false, true) { tab.reload() } else { tab.click("Give up the tour") }
   expect tab.texts(css(".village:first-child .best-fee")) == ["Best fee 84"]
   expect tab.count(css(".best-fee")) == 1 and tab.count(css("#best-tour")) == 0

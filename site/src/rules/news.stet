@@ -25,6 +25,12 @@ fn leader_before_latest_box(count: Count) -> Candidate {
   highest(tally)
 }
 
+// The paper's line about an early landing, which gives the figure on the stopped clock.
+pub fn landing_note(flight: Flight) -> Text? {
+  if not flight.has_landed_early { return none }
+  "Landed with {flight.count.seconds_left().with_noun("second")} to spare"
+}
+
 pub data Report { headline: Text, story: Text }
 
 // The next day's paper.

@@ -1,5 +1,5 @@
 import ./autopilot { flown }
-import ./flight { Controls, straight_line }
+import ./flight { Controls, landed, staged_flight, straight_line }
 
 // In this election, the leaders have 34, 72, 96, 119 and 143 votes: Owl twice, Unicorn, Goose
 // twice.
@@ -43,4 +43,10 @@ test "a winner who's cheered on a guess is lucky, and a loser is still a mistake
 test "three cheers need a match of 40%" {
   expect report(flown(:bluster, 11, piloted_seconds: 42)).headline.starts_with("Three cheers")
   expect report(flown(:bluster, 11, piloted_seconds: 43)).headline.starts_with("Lucky guess")
+}
+
+test "the paper gives the clock's figure for an early landing, and for no other flight" {
+  expect [78, 89].map(seconds => landing_note(landed(staged_flight(seconds * 60 + 30))))
+    == [some("Landed with 12 seconds to spare"), some("Landed with 1 second to spare")]
+  expect landing_note(landed(staged_flight(90 * 60))) is none
 }

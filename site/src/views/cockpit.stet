@@ -60,8 +60,10 @@ pub view PauseDialog() {
   >
     <h2>"Paused"</h2>
     <HowToFly/>
+    if not game.flight.can_land() { <p class="muted">"You can land once the last box is in."</p> }
     <div class="row">
       <button class="primary" autofocus on.click={game.resume()}>"Fly on"</button>
+      <button disabled={not game.flight.can_land()} on.click={game.land_now()}>"Land now"</button>
       if game.tour is none {
         <button on.click={game.take_off(game.flight.village)}>"Start again"</button>
         <button on.click={game.show_menu(game.flight.village)}>"Villages"</button>

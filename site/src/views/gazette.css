@@ -9,6 +9,7 @@
 
 .kicker { padding-bottom: 0.5em; border-bottom: 4px double var(--ink); text-align: center }
 h1 { font-size: 2.2em; line-height: 1.05; text-align: center; outline: none }
+#landing { font-style: italic; text-align: center }
 
 .rosettes { display: grid; gap: 0.5em; padding-top: 0.7em; border-top: 1px solid var(--rule) }
 .rosettes li { display: flex; align-items: center; gap: 0.5em; line-height: 1.2 }

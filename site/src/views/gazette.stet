@@ -2,7 +2,7 @@
 import browser
 import icons { Icon }
 import ../game
-import ../rules/news { report }
+import ../rules/news { landing_note, report }
 import ../rules/rosettes { Rosette }
 import ../rules/tour { Tour, rank_for }
 import ../rules/villages { Village }
@@ -23,6 +23,7 @@ pub view Gazette() {
     // Space may still be held for smoke, so the focus mustn't land on a button.
     <h1 tabindex="-1" autofocus>{@article.headline}</h1>
     <p id="story">{@article.story}</p>
+    if landing_note(game.flight) is some(note) { <p id="landing">{note}</p> }
     <ul class="rosettes">
       for rosette in Rosette.all {
         <Award rosette={rosette} is_earned={rosette.is_earned(game.flight)}/>
