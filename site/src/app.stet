@@ -23,6 +23,9 @@ fn press_key(event: KeyEvent) {
   if event.key == "Escape" and not event.repeat {
     event.prevent_default()
     game.pause()
+  } else if input.asks_to_land(event) {
+    event.prevent_default()
+    game.land_now()
   } else if input.command_for(event.code) is not none {
     event.prevent_default()
     input.press_key(event.code)

@@ -1,4 +1,4 @@
-// The pilot can always find out what the rosettes ask for, and what's paid.
+// The pilot can always find out what the rosettes ask for, what's paid, and what landing costs.
 import test_tabs { BoundingBox, BrowserTab, css, open_blank_tab, wait }
 import ./browsing { is_within, screens, take_off }
 
@@ -11,6 +11,7 @@ const goals: List<Text> = [
   "A tenth of the match, each second that the crowd picks the leader at 40% or more.",
   "50 for earning wages within 10 seconds of a box that changes the leader.",
   "True result pays twice the final match.",
+  "After the last box, press L, or Land now in the pause. You lose any open scoop, and the wages for every second that you don’t finish.",
 ]
 
 test "on a phone, a finger can bring up the goals on the last screen" {
@@ -24,7 +25,7 @@ test "on a phone, a finger can bring up the goals on the last screen" {
   wait(91s)
   tab.tap("Goals")
   expect tab.texts(css("dt"))
-    == ["True result", "Town crier", "Copperplate", "Wages", "Scoop", "Cheer"]
+    == ["True result", "Town crier", "Copperplate", "Wages", "Scoop", "Cheer", "Landing"]
   expect tab.texts(css("dd")) == goals
 }
 

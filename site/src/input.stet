@@ -36,6 +36,11 @@ pub fn ignore_repeat(event: KeyEvent) {
   if event.repeat and event.key is "Escape" | "Enter" | " " { event.prevent_default() }
 }
 
+// L goes by its place too. Its repeats don't count, or a held key would land as the last box came.
+pub fn asks_to_land(event: KeyEvent) -> Bool {
+  event.code == "KeyL" and not (event.repeat or event.ctrl or event.meta or event.alt)
+}
+
 pub fn release_key(code: Str) { @held_keys.swap_remove(code) }
 pub fn hold_lever(trail: Trail) { @held_levers.add(trail) }
 pub fn release_lever(trail: Trail) { @held_levers.swap_remove(trail) }

@@ -1,6 +1,6 @@
 // Landing early, as the page shows it.
 import test_tabs { BrowserTab, css, wait }
-import ./browsing { lay_a_straight_line, numbers, open_game, take_off, write_an_o }
+import ./browsing { is_smoky, lay_a_straight_line, numbers, open_game, take_off, write_an_o }
 
 with test_tabs
 
@@ -99,4 +99,91 @@ test "each landed flight of a tour counts toward it, and toward its village's be
   tab.reload()
   expect tab.texts(css(".best-fee, #best-tour"))
     == ["Best fee 84", "Best fee 56", "Best tour 140, Puddle Jumper"]
+}
+
+// Hen leads the first election in Bluster Head, where a straight line earns 56.
+fn fly_a_line_until_ten_seconds_are_left() -> BrowserTab {
+  tab = take_off(village: "Bluster Head")
+  tab.resize(320, 568)  // A small sky is quicker to paint.
+  lay_a_straight_line(tab)
+  wait(64500ms)
+  expect tab.texts(css("#clock")) == ["10 s"]
+  tab
+}
+
+// The paper's figures, the matches, and the smoke's color all along the line that was laid.
+fn outcome(tab: BrowserTab) -> (List<Text>, List<Int>, List<Bool>) {
+  tab.resize(1280, 800)
+  wait(250ms)
+  smoke = List.filled_by(72, step => is_smoky(tab, F64(step - 36) * 10.0, -160.0))
+  (tab.texts(css("#landing, #paid, #clock")), numbers(tab, ".percent"), smoke)
+}
+
+test "a minute after L, all is as it was, whatever has been held or pressed" {
+  set_time_limit(10m)
+  tab = fly_a_line_until_ten_seconds_are_left()
+  tab.press("l")
+  as_left = outcome(tab)
+  expect as_left.0 == ["Landed with 10 seconds to spare", "Fee 56 coins New best", "10 s"]
+  expect as_left.2.has(true) and as_left.2.has(false) and tab.count(css(".earned")) == 0
+
+  tab.resize(320, 568)
+  for key in ["space", "x", "l"] {
+    tab.key_down(key)
+    wait(20s)
+    tab.key_up(key)
+  }
+
+  expect outcome(tab) == as_left
+}
+
+test "L lands in a pause too, or with Goals open or Shift held, but not with Ctrl, Alt or Meta" {
+  set_time_limit(10m)
+  tab = fly_a_line_until_ten_seconds_are_left()
+  (buttons, key) = each((0, "shift+l"), (1, "l"), (2, "l"))
+  for button in ["Pause", "Goals"][..buttons] { tab.click(button) }
+  for chord in ["ctrl+l", "alt+l", "meta+l"] { tab.press(chord) }
+  expect not tab.is_visible("Fly again")
+
+  tab.press(key)
+  expect tab.is_visible("Landed with 10 seconds to spare") and tab.is_focused(css("h1"))
+  expect not tab.is_visible("Fly on") and not tab.is_visible(css(".goals-panel"))
+}
+
+test "L does nothing before the last box, paused or not, even if it's held until that comes" {
+  set_time_limit(5m)
+  tab = take_off()
+  tab.resize(320, 568)  // A small sky is quicker to paint.
+  wait(59500ms)
+  tab.click("Pause")
+  tab.press("l")
+  tab.click("Fly on")
+  tab.key_down("l")
+  wait(1s)
+  tab.key_repeat("l")
+  tab.key_up("l")
+  wait(1s)
+  expect tab.texts(css("#clock")) == ["29 s"] and not tab.is_visible("Fly again")
+  tab.press("l")
+  expect tab.is_visible("Landed with 29 seconds to spare")
+}
+
+fn sky_colors(tab: BrowserTab) -> List<Int> {
+  List.filled_by(400, at => {
+    Int(tab.color_at(css("#sky"), F64(at % 20) * 16.0, F64(at / 20) * 28.0).g)
+  })
+}
+
+test "L does nothing on the menu or in a briefing, even once the display has had its last box" {
+  set_time_limit(10m)
+  (tab, is_tour) = (open_game(), each(false, true))
+  tab.resize(320, 568)  // A small sky is quicker to paint.
+  if is_tour { tab.click("County tour") }
+  before = tab.screen()
+  wait(55s)
+  tab.press("l")
+  at_press = sky_colors(tab)
+  wait(2s)
+  expect sky_colors(tab) != at_press
+  expect tab.screen() == before and tab.stored(:local, "logbook") is none
 }

@@ -51,12 +51,21 @@ view Lever(trail: Trail, label: Str, hint: Str) {
   </button>
 }
 
+// A key that's pressed in a dialog never reaches the page's own handler.
+fn press_key_in_pause(event: KeyEvent) {
+  input.ignore_repeat(event)
+  if input.asks_to_land(event) {
+    event.prevent_default()
+    game.land_now()
+  }
+}
+
 pub view PauseDialog() {
   <Dialog
     class="paper"
     aria-label="Paused"
     on.close={game.resume()}
-    on.keydown={input.ignore_repeat(event)}
+    on.keydown={press_key_in_pause(event)}
   >
     <h2>"Paused"</h2>
     <HowToFly/>

@@ -3,7 +3,7 @@ import ../rules/crowd { legible_match }
 import ../rules/fee { scoop_coins, scoop_seconds }
 import ../rules/rosettes { Rosette }
 
-// A button that brings up what each rosette asks for, and what's paid.
+// A button that brings up what each rosette asks for, what's paid, and what landing costs.
 pub view Goals() {
   <Popover popup_label="The rosettes’ goals, and the pay" popup_class="goals-panel">
     view label() { "Goals" }
@@ -23,6 +23,12 @@ pub view Goals() {
           rule="{scoop_coins} for earning wages within {scoop_seconds} seconds of a box that changes the leader."
         />
         <Goal title="Cheer" rule="True result pays twice the final match."/>
+      </dl>
+      <dl class="landing">
+        <Goal
+          title="Landing"
+          rule="After the last box, press L, or Land now in the pause. You lose any open scoop, and the wages for every second that you don’t finish."
+        />
       </dl>
     </div>
   </Popover>
