@@ -113,6 +113,73 @@ test "a single flight's paper fits every window too" {
   expect_paper_legible(tab, 0)
 }
 
+fn expect_pause_legible(tab: BrowserTab) {
+  for (width, height) in tightest[..] + smallest[..] {
+    tab.resize(width, height)
+    expect_legible(tab, width, height, "dialog")
+    expect tab.is_visible("Land now")
+  }
+}
+
+// A straight line gets the longest stories.
+fn fly_a_line_and_land(tab: BrowserTab, width: Int, height: Int, flying_time: Duration) {
+  tab.resize(width, height)
+  tab.tap("Take off")
+  tab.finger_down("Smoke", 10.0, 10.0)
+  wait(6s)
+  tab.finger_up()
+  wait(flying_time - 15500ms)
+  tab.tap("Pause")
+  expect_pause_legible(tab)
+  tab.resize(width, height)
+  expect tab.texts(css("#clock")) == ["10 s"]
+  tab.tap("Land now")
+  expect tab.is_visible("Landed with 10 seconds to spare")
+  wait(1s)  // Any sooner, a tap in the same place is dropped as the second half of a double tap.
+}
+
+fn open_by_touch() -> BrowserTab {
+  tab = open_blank_tab()
+  tab.add_touch_screen()
+  tab.visit("/")
+  tab.set_frame_rate(4)
+  tab
+}
+
+test "by touch alone, a single flight can be landed early in the smallest windows" {
+  set_time_limit(10m)
+  (tab, (width, height)) = (open_by_touch(), each(smallest))
+  fly_a_line_and_land(tab, width, height, 90s)
+  expect_paper_legible(tab, 0)
+}
+
+test "by touch alone, each flight of a tour can be landed early in the smallest windows" {
+  set_time_limit(15m)
+  tab = open_by_touch()
+  for (way_on, (width, height), flying_time, fee) in [
+    ("County tour", (568, 320), 90s, 0),
+    ("On to Upper Bramble", (280, 568), 85s, 0),
+    ("On to Bluster Head", (568, 320), 80s, 56),
+  ] {
+    tab.tap(way_on)
+    fly_a_line_and_land(tab, width, height, flying_time)
+    expect_paper_legible(tab, fee)
+  }
+
+  expect tab.texts(css(".rank")) == ["Puddle Jumper"] and tab.count(css("mark")) == 2
+}
+
+test "a pause before the last box fits too, with its note about landing" {
+  set_time_limit(5m)
+  tab = open_blank_tab()
+  if each(false, true) { tab.add_touch_screen() }
+  tab.visit("/")
+  if each(false, true) { tab.click("County tour") }
+  tab.click("Take off")
+  tab.click("Pause")
+  expect_pause_legible(tab)
+}
+
 test "the menu fits every window, with a best fee for each village and a best tour" {
   set_time_limit(5m)
   tab = open_blank_tab()

@@ -9,7 +9,7 @@
 
 .kicker { padding-bottom: 0.5em; border-bottom: 4px double var(--ink); text-align: center }
 h1 { font-size: 2.2em; line-height: 1.05; text-align: center; outline: none }
-#landing { font-style: italic; text-align: center }
+#landing { font-size: 0.9em; font-style: italic; text-align: center }
 
 .rosettes { display: grid; gap: 0.5em; padding-top: 0.7em; border-top: 1px solid var(--rule) }
 .rosettes li { display: flex; align-items: center; gap: 0.5em; line-height: 1.2 }
@@ -82,4 +82,9 @@ mark {
 @media (max-height: 420px), (max-aspect-ratio: 1) and (max-height: 640px) {
   #story { font-size: 0.95em }
   .ranked #story { display: none }
+
+  /* A tour's paper closes up to make room for an early landing. */
+  .touring:has(#landing) { gap: 0.2em; padding-block: 0.5em }
+  .touring:has(#landing) h1 { font-size: 1.3em }
+  .touring:has(#landing) .takings strong { font-size: 1.1em }
 }
