@@ -22,7 +22,7 @@ It's written in Stet, whose pages are experimental. It has only been tried in Ch
 
 The mouse steers and lays smoke over the boards too, in any shape of window. A left press that begins on a lever, Sound or Pause only works that button.
 
-Write over the dots, and scrub the crosses. A climb costs speed and a long one stalls, so dive first. Escape pauses, and so does leaving the tab. At the edge of the airspace, the plane turns back by itself. While it's off the screen or behind a panel, a marker points to it.
+Write over the dots, and scrub the crosses. A climb costs speed and a long one stalls, so dive first. Escape pauses, and so does leaving the tab. After the last box, L lands. At the edge of the airspace, the plane turns back by itself. While it's off the screen or behind a panel, a marker points to it.
 
 Smoke stays only in the **writing area**, which is the same on every screen. Where a letter is 440 tall, it goes 360 to each side of the guide's middle, and 300 above and below. Smoke that's laid outside it, or blown out of it, thins away as scrubbed smoke does, and isn't read. The area has a faint outline during a flight. Then and on the last screen it's all in view, clear of the boards, levers, fee, announcement and paper. To make room, a wide window shrinks the scene if it has to, and a short upright phone slides it down and keeps the guide's size.
 
@@ -92,17 +92,18 @@ These hold for every election and every way of flying. The claims are in site/sr
 
 - **The crowd cheers for the letter that best matches the remaining smoke,** whoever won, and a tie goes to the earlier name. It cheers for nobody only if no smoke is left. It reads the sky in the same way twice a second during the flight. The formula for a match, and the letters' shapes, are only tested.
 - **The crowd looks past nothing but dabs.** It's shown every puff, and leaves out only whole runs of at most 14 puffs, more than 62 from all the smoke that it reads. They're never more than a twentieth of the smoke, and cost each letter one point, down to none. The rest is matched with no puff added or repeated. That it does look past dabs when it can, outermost first, is only tested.
-- **The running tally always equals the boxes opened so far.** There are five, 15 seconds apart, and no flight ends with one still shut.
+- **The running tally always equals the boxes opened so far.** There are five, 15 seconds apart, and no flight ends with one still shut, even if it's landed early.
 - **The lead is never tied, and changes at least twice.** The leader has more votes than anyone else.
 - **The last box arrives with exactly the village's stated time left,** on the game's own clock, which reaches zero only when time is up. That this clock keeps real time is only tested, and it runs slow below four frames a second.
 - **Smoke appears only while Smoke is held,** in the leader's color. Some is laid whenever the plane's tail is 7 or more from the end of the stroke, and letting go ends the stroke. Just where the puffs go, and how many there are, is only tested.
 - **Scrub removes every puff within 46 of the plane,** and no other.
 - **All the smoke is in the writing area, and a puff that's there stays until you scrub it or the wind blows it out.** The area's edges are as given above. Only the wind moves a puff, but how it does so is only tested.
 - Each run of smoke that the guide finds to be stray is given a cross. Finding those runs, and drawing the crosses, is only tested.
-- Once time is up, nothing changes the smoke, the cheer or the fee.
+- **Landing never pays for a second that wasn't flown, and the cheer is paid once at most.** It ends a flight just when the last box is in and there's time left, and otherwise changes nothing. It leaves the smoke, the clock, the wages and the scoops as they were, and closes any open scoop. The cheer is for the smoke as it was left. That Land now and L do this, and the paper's line, are only tested.
+- Once time is up or you've landed, nothing changes the smoke, the cheer or the fee.
 - **The plane stays in the sky:** less than 520 to each side of the guide's middle, 420 above and 440 below. That's so because its place is checked on every tick, and held inside those limits. That it turns back by itself, and is hardly ever held, is only tested. The very fastest dives do skim the bottom.
 - **No guess counts toward a rosette.** A finished flight earns each one just when it meets the goal in the table above. What the board and the paper say of a guess, and when Next village is offered, are only tested.
-- **The fee is exactly the wages, scoops and cheer earned so far.** It starts at 0, and each tick adds just what the table above says, to the right box's row. The time that an open scoop has left is right too. That a pause stops the flight, and so the pay, is only tested.
+- **The fee is exactly the wages, scoops and cheer earned so far.** It starts at 0, and each tick adds just what the table above says, to the right box's row. A landing adds just the cheer. The time that an open scoop has left is right too. That a pause stops the flight, and so the pay, is only tested.
 - **The fee never falls, and no guess or wrong letter earns a coin.** It rises only when the smoke matches the leader's initial by 40% or more, and no other by more.
 - **A tour's total is exactly the fees of the finished flights that it's given, each counted once,** with the villages in order. That the page gives it each flight, that giving up or a reload ends it, and its rank, are only tested.
 - **Recording a flight or a tour never lowers a best, and changes no other.** It's a new best just when it beats the old one. When the page records one, and that the browser keeps it, are only tested.
@@ -119,9 +120,10 @@ Every distance here is measured by one function, which is only tested. Indexes a
 - The writing area has room for each letter to drift until time is up, and the wash reaches all over it. It's in view on fifteen sizes of screen, at the first box, the last and the end.
 - Every control is wholly in view in twenty upright windows, from 280 by 568 up: on the menu, in flight, in a pause and at the end.
 - Each village has the initials and the time in the table above, and can be won, by the autopilot that flies behind the menu.
-- Whole flights are paid as a plain model of "The fee" says. The page shows the fee, the pay slip, the bests and the tour, and still reads rosettes that were saved before there were fees.
+- Whole flights, and ones that are landed early, are paid as a plain model of "The fee" says. The page shows the fee, the pay slip, the bests and the tour, and still reads rosettes that were saved before there were fees.
 - A whole tour can be flown by touch. Its briefings, papers and pay slips, and the menu, fit without scrolling or overlapping in some twenty windows. The panels in flight do so in twelve small ones.
-- The announcements, the paper's report, and remembering the rosettes. Their goals, and the pay, are a tap away on the same fifteen screens.
+- Landing by the button, by L and by touch, in single flights and tours, and where L does nothing. The pause fits in twelve small windows, and a landed flight's paper in some twenty.
+- The announcements, the paper's report, and remembering the rosettes. Their goals, the pay and how to land are a tap away on the same fifteen screens.
 - With reduced motion, the menu and the last screen hold still, and the last keeps no scrubbed smoke.
 - The page: its keys, held or pressed, both mouse buttons and touch, pausing, the plane's marker, and what the boards and the canvas show. The mouse is tried over each panel and button, in wide and tall windows. A page test can hold only the left button, so test/right_button.py drives Chromium for the right one.
 
@@ -134,6 +136,6 @@ In site/src, rules/ has the game, with no vars or views. scene/ paints the canva
 The page uses Stet's look, icons, dialog and popover. It leaves out these parts:
 
 - widgets/tooltips needs a pointer that rests or the keyboard's focus, and the goals have to be found by touch.
-- widgets/shortcuts runs a command for a press, and these keys are held.
+- widgets/shortcuts runs a command for a press, and these keys are held, or like L go by their place on the keyboard.
 - widgets/toasts go away by themselves, and an announcement has to stay until the next box. A toast for a scoop would lie over the levers.
 - extra/data_table waives a safeguard against injected text (`markup.attribute_text`), and adds a third to the download, so the pay slip is a plain table. package.stet refuses any such waiver.
