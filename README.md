@@ -88,32 +88,52 @@ Smoke and letter are on each other in full within 18, and that credit falls even
 
 ## What's proved
 
-These hold for every election and every way of flying. The claims are in site/src/rules and site/src/logbook.stet. They start from the controls that a flight is given and end at its state, so they don't cover the keys, the mouse or what's drawn.
+These hold for every election and every way of flying. The claims are in site/src/rules and site/src/logbook.stet. Three gaps apply to them all:
 
-- **The crowd cheers for the letter that best matches the remaining smoke,** whoever won, and a tie goes to the earlier name. It cheers for nobody only if no smoke is left. It reads the sky in the same way twice a second during the flight. The formula for a match, and the letters' shapes, are only tested.
-- **The crowd looks past nothing but dabs.** It's shown every puff, and leaves out only whole runs of at most 14 puffs, more than 62 from all the smoke that it reads. They're never more than a twentieth of the smoke, and cost each letter one point, down to none. The rest is matched with no puff added or repeated. That it does look past dabs when it can, outermost first, is only tested.
+- The proofs are about the game's rules, and not the page. The keys, the mouse, touch, pausing and all that's shown are only tested. "Smoke is held" means that the page has told the rules so.
+- How a match is worked out is only tested, and so are the letters' shapes and the measuring of distance. **A match of 40% doesn't mean that a person would see the letter.** A scribble can reach it, and is then paid and can win True result.
+- The proofs say nothing of a flight that hangs, or that's stopped by a run-time check on an index or a sum. That none does is only tested.
+
+### The crowd
+
+- **The crowd cheers for the letter that best matches the remaining smoke,** whoever won, and a tie goes to the earlier name. It cheers for nobody only if no smoke is left. It reads the sky in the same way twice a second during the flight.
+- **Before matching, the crowd sets aside nothing but dabs:** whole runs of at most 14 puffs, more than 62 from all the smoke that it keeps. They're never more than a twentieth of the smoke, and cost each letter one point, if it has one. No puff is added or repeated. That it does look past dabs when it can, outermost first, is only tested.
+
+### The count
+
 - **The running tally always equals the boxes opened so far.** There are five, 15 seconds apart, and no flight ends with one still shut, even if it's landed early.
 - **The lead is never tied, and changes at least twice.** The leader has more votes than anyone else.
 - **The last box arrives with exactly the village's stated time left,** on the game's own clock, which reaches zero only when time is up. That this clock keeps real time is only tested, and it runs slow below four frames a second.
+
+### The plane and its smoke
+
 - **Smoke appears only while Smoke is held,** in the leader's color. Some is laid whenever the plane's tail is 7 or more from the end of the stroke, and letting go ends the stroke. Just where the puffs go, and how many there are, is only tested.
 - **Scrub removes every puff within 46 of the plane,** and no other.
-- **All the smoke is in the writing area, and a puff that's there stays until you scrub it or the wind blows it out.** The area's edges are as given above. Only the wind moves a puff, but how it does so is only tested.
-- Each run of smoke that the guide finds to be stray is given a cross. Finding those runs, and drawing the crosses, is only tested.
-- **Landing never pays for a second that wasn't flown, and the cheer is paid once at most.** It ends a flight just when the last box is in and there's time left, and otherwise changes nothing. It leaves the smoke, the clock, the wages and the scoops as they were, and closes any open scoop. The cheer is for the smoke as it was left. That Land now and L do this, and the paper's line, are only tested.
-- Once time is up or you've landed, nothing changes the smoke, the cheer or the fee.
-- **The plane stays in the sky:** less than 520 to each side of the guide's middle, 420 above and 440 below. That's so because its place is checked on every tick, and held inside those limits. That it turns back by itself, and is hardly ever held, is only tested. The very fastest dives do skim the bottom.
-- **No guess counts toward a rosette.** A finished flight earns each one just when it meets the goal in the table above. What the board and the paper say of a guess, and when Next village is offered, are only tested.
-- **The fee is exactly the wages, scoops and cheer earned so far.** It starts at 0, and each tick adds just what the table above says, to the right box's row. A landing adds just the cheer. The time that an open scoop has left is right too. That a pause stops the flight, and so the pay, is only tested.
-- **The fee never falls, and no guess or wrong letter earns a coin.** It rises only when the smoke matches the leader's initial by 40% or more, and no other by more.
-- **A tour's total is exactly the fees of the finished flights that it's given, each counted once,** with the villages in order. That the page gives it each flight, that giving up or a reload ends it, and its rank, are only tested.
-- **Recording a flight or a tour never lowers a best, and changes no other.** It's a new best just when it beats the old one. When the page records one, and that the browser keeps it, are only tested.
+- **All the smoke is in the writing area, and a puff that's there stays until you scrub it or the wind blows it out.** Only the wind moves a puff, but how far and which way is only tested.
+- **Each run of smoke that the guide finds to be stray gets at least one cross.** Finding those runs, and where the crosses go, is only tested.
+- **The plane stays in the sky:** less than 520 to each side of the guide's middle, 420 above and 440 below. That's so because its place is checked sixty times a second, and held inside those limits. That it turns back by itself, and is hardly ever held, is only tested. The very fastest dives do skim the bottom.
 
-Every distance here is measured by one function, which is only tested. Indexes and sums that the compiler can't prove safe are checked at run time. The proofs say nothing of a flight that fails such a check or hangs, and that none does is only tested.
+### Rosettes and pay
+
+- **No guess counts toward a rosette.** A finished flight earns each one just when it meets the goal in the table above.
+- **The fee is exactly the wages, scoops and cheer earned so far,** as "The fee" gives them. It starts at 0, and wages and scoops go on the right box's row. The time that an open scoop has left is right too.
+- **The fee never falls, and rises only while the leader's initial matches by 40% or more,** and none of the other three matches better.
+
+### Landing
+
+- **You can land just when the last box is in and there's time left.** At any other time, asking to land changes nothing.
+- **Landing never pays for a second that wasn't flown, and the cheer is paid once at most.** The smoke, the clock, the wages and the scoops stay as they were, and any open scoop is closed. The cheer is for the smoke as it was left.
+- **Once time is up or you've landed, nothing changes the smoke, the cheer or the fee.**
+
+### Tours and bests
+
+- **A tour's total is exactly the fees of its finished flights, each counted once,** with the villages in order. That the page adds each flight to the tour, that giving up or a reload ends it, and its rank, are only tested.
+- **Recording a flight or a tour never lowers a best, and changes no other.** A fee or a total is a new best just when it beats the old one. That the page records the right figures at the right time, and that the browser keeps them, are only tested.
 
 ## What's only tested
 
 - The matches, and the dabs that are left out, agree with plain models of "How the crowd reads", on generated skies.
-- The crowd reads perfect, small, wind-bent and hand-sketched letters rightly, and gives a sky full of smoke a poor match.
+- The crowd reads perfect, small, wind-bent and hand-sketched letters rightly. A sky full of smoke matches no letter by as much as 60%, though it does pass the 40% that's paid.
 - Up to three dabs that are looked past don't change what a plain letter says, and cost it ten points at most. Nor does one speck of up to four puffs, however near it is. A whole stray stroke costs more.
 - The plane obeys the stick, climbs lose speed and stalls recover. It's back in the airspace within three seconds, on random flights and on the deepest, widest and highest that a search found.
 - Puffs are laid just behind the plane, 7 apart. Wind carries old lines downwind and bends them, and spares new ones.
