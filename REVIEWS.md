@@ -43,3 +43,49 @@ A stray stroke of 15 puffs misled the crowd on 205 of 600 rough letters. That's 
 - On the rules, 180 autopilot flights. Whenever the guide had at most two dots or stray puffs left (6,137 readings), the crowd read the leader.
 
 The sound wasn't listened to, and no other browser was tried.
+
+## 2027-01-08, of ecdb359
+
+This second review looked where the first didn't. There are four more bugs, of which the first two can spoil a flight. None was found in the count, the fee, landing, the tour or the saved bests. The code hasn't changed, so the two bugs above are still open. The built page was tried in Chromium, with emulated touch, and not by hand.
+
+### Bugs, worst first
+
+**1. Zooming in before take-off leaves a sideways phone with no Smoke, Scrub or Pause.**
+
+- Input: on a touch screen of 800 by 390 or 667 by 375, choose County tour. Spread two fingers on the briefing's small print, to zoom in by half. Tap Take off, which is still in view.
+- Right answer: the controls are in view, or a pinch brings them back, as it does on the briefing. A flight can't be flown without the levers, and a tour's can't be flown again.
+- What it did: the flight began zoomed in, with the levers, Pause, the clock and the matches all off the screen. Pinching and dragging, at nine places across the screen, did nothing, and the clock ran on. Upright, at 390 by 800, the levers and Pause were off the screen too, but a pinch over the boards undid the zoom.
+
+**2. After the browser's graphics restart, all smoke is invisible until a reload.**
+
+- Input: in Chromium, with the canvas drawn by its GPU process, lay some smoke and pause. Restart that process, as a crash of the graphics driver would, and choose Fly on. The review used the DevTools command `Browser.crashGpuProcess`, with SwiftShader as the GPU. How often players meet this wasn't measured.
+- Right answer: the smoke comes back with the rest of the scene. You asked that all the smoke that the crowd reads be "where I can see it and scrub it".
+- What it did: the village, the plane, the dots and the crosses came back, but no smoke, old or new, and there was no warning. It was the same after Start again, and after a restart on the menu. One flight ended on "the crowd read the smoke as C", at 53%, under a clear sky. A reload mends it, but ends a tour.
+
+**3. A lever goes off while a finger is still holding it.**
+
+- Input: on a touch screen of 390 by 800 or 800 by 390, hold Smoke with one finger. Touch it with a second, and lift the second.
+- Right answer: Smoke stays on, since it's still held.
+- What it did: Smoke went off.
+
+**4. Very rarely, a speck of four puffs changes a plain F into a P.** This was seen on the rules, and not flown.
+
+- Input: with the helpers in crowd.tests and `rng = random.new(6133)`, take `clean = rough_letter(:bramble, 0, 1, edit rng)`. Add four puffs, starting at `clean[rng.below(clean.size)] + Vector.polar(rng.float() * 6.3, 40.0 + rng.float() * 22.0)`, in steps of `Vector.polar(rng.float() * 6.3, 7.0)`. They start 77 from the end of the last stroke, so they're no part of it.
+- Right answer: F. README.md says that one speck of up to four puffs doesn't change what a plain letter says, "however near it is".
+- What it did: F fell from 91% to 85%, P rose from 79% to 86%, and the crowd read P. It was the only misreading among 12,000 such specks, and among some 24,000 that were placed as the test places them.
+
+### For the owner to decide
+
+1. **Should a tap of Smoke just after a stroke cost more than ten points?** Four puffs that start within 25 of the last stroke's end count as part of that stroke, by README.md's rule for runs, and the test of specks leaves them out. To a player they're a speck, which README.md says costs ten points at most. Of 12,000 on rough letters, 782 cost more, and two changed the letter. One took an N from 96% to 56%, and the crowd read K.
+2. **Should closing Goals end the pause?** With Goals open in a pause, one tap or click outside the two closes both, and the plane flies on.
+3. **Should the sky hold still on a narrow phone?** At 320 by 568, the guide jumps by up to 11 pixels, and changes size by 3%, as the crowd's line changes length. That's between "The crowd guesses H." and "The crowd guesses M, not H.". Holding Smoke in Bluster Head, with no steering, made it jump four times in just over two seconds. It didn't at 340 by 640.
+
+### Tried, and found sound
+
+- Some 2,000 random presses, keys, resizes and changes of reduced motion, by mouse and by touch, through 65 finished flights and 11 tours. Each fee agreed with its pay slip, each cheer and headline with the boards, and each tour's total and village's "New best" with the earlier flights. No last screen changed afterwards, and there was no error.
+- The sound, by its measured level and notes: the engine, the bell and the band, silence in a pause and behind the menu, and muting across a reload. It still hasn't been listened to.
+- What the saved picture shows, in four shapes of window.
+- Where the next screen puts a button under the one just pressed, in 34 windows. Double taps on two of the worst pairs, Land now over Give up the tour and On to Upper Bramble over Take off, counted once.
+- L with Goals open, and with the focus on each part of the pause. Leaving for another page in mid-tour, and coming back. Long, sliding and canceled touches on a lever.
+- Dark mode, forced colors (where Sound's icon is dim), and a browser font of 24 pixels. Shrinking the window until the canvas has no height, and restoring it.
+- The same keys at 4, 30, 60 and 144 frames a second gave the same matches. Twenty minutes of the menu's display, and eight flights in a row, kept the page's heap under 4 MB.
