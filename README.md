@@ -8,10 +8,6 @@ It's written in Stet, whose pages are experimental. It has only been tried in Ch
     stet test --scripts   # the page tests need Chromium, and the script needs Python 3 too
     stet prove
 
-## An open question
-
-**Should a pilot be able to land before the last box?** The ticket that asked for Land now doesn't say, and all its cases land after that box. But SPEC.md has the last box arrive with a stated time left to fly, and no flight may end with a box still shut, since there would be no winner to cheer. So for now, landing is refused until the last box is in.
-
 ## How to fly
 
 | | Steer | Smoke | Scrub |
@@ -84,6 +80,8 @@ Smoke and letter are on each other in full within 18, and that credit falls even
 
 **The crowd looks past dabs, up to a twentieth of the smoke.** A run is puffs that were laid one after another, each within 25 of the one before, and a dab is a run of at most 14. A longer run is a stroke. To be looked past, a dab or a clump of them has to be more than 62 from the rest of the smoke, where a letter is 440 tall and puffs are laid 7 apart. The letters are matched without the dabs, and then each loses one point. If there are too many dabs, the outermost are left out first. The rest, and any nearer ones, are matched like other smoke. A scrap of the letter itself is a dab too, if it has been cut off that far.
 
+**A near speck can cost more than ten points.** Puffs that start within 25 of the end of the latest stroke are part of that stroke, so a tap of Smoke just after one isn't looked past. Four such puffs have taken 35 points off a letter, and at worst they take over 40 and change it, as from N to K. Very rarely, a near speck that's no part of a stroke changes the letter too, as when a rough F at 91% was read as P.
+
 **A stray stroke can mislead the crowd,** since it stretches the box that the smoke is fitted by, and scrubbing it is the game. On rough letters that are off the guide, a stray line of 15 puffs (0.7 s of smoke) does so about one time in three. Running on past the end of a stroke by 10 puffs does so one time in twenty.
 
 ## What's proved
@@ -134,7 +132,7 @@ These hold for every election and every way of flying. The claims are in site/sr
 
 - The matches, and the dabs that are left out, agree with plain models of "How the crowd reads", on generated skies.
 - The crowd reads perfect, small, wind-bent and hand-sketched letters rightly. A sky full of smoke matches no letter by as much as 60%, though it does pass the 40% that's paid.
-- Up to three dabs that are looked past don't change what a plain letter says, and cost it ten points at most. Nor does one speck of up to four puffs, however near it is. A whole stray stroke costs more.
+- Up to three dabs that are looked past don't change what a plain letter says, and cost it ten points at most. On generated skies, the same goes for one nearer speck of up to four puffs, unless it carries on from the end of a stroke. That's no promise, and the exceptions in "How the crowd reads" are tested too. A whole stray stroke costs more.
 - The plane obeys the stick, climbs lose speed and stalls recover. It's back in the airspace within three seconds, on random flights and on the deepest, widest and highest that a search found.
 - Puffs are laid just behind the plane, 7 apart. Wind carries old lines downwind and bends them, and spares new ones.
 - The writing area has room for each letter to drift until time is up, and the wash reaches all over it. It's in view on fifteen sizes of screen, at the first box, the last and the end.

@@ -185,6 +185,27 @@ test "a speck of up to four puffs, near a letter or far from it, costs ten point
   expect before.matches[written] - after.matches[written] <= 10
 }
 
+test "four puffs just after the end of a stroke can cost 35 points, or more and the letter" {
+  (seed, was, becomes, initial) = each((716, 96, 61, "N"), (617, 96, 53, "K"))
+  var rng = random.new(seed)
+  clean = rough_letter(:bluster, 1, 1, edit rng)
+  step = Vector.polar(rng.float() * 6.3, 7.0)
+  smoke = clean + List.filled_by(4, at => clean[clean.size - 1] + step * (3.5 + F64(at)))
+  expect read_sky(clean, :bluster).matches[1] == was and initial_read(clean, :bluster) == "N"
+  expect read_sky(smoke, :bluster).matches[1] == becomes
+  expect initial_read(smoke, :bluster) == initial
+}
+
+test "very rarely, a near speck makes a rough F a P" {
+  var rng = random.new(6133)
+  clean = rough_letter(:bramble, 0, 1, edit rng)
+  start = clean[rng.below(clean.size)] + Vector.polar(rng.float() * 6.3, 40.0 + rng.float() * 22.0)
+  step = Vector.polar(rng.float() * 6.3, 7.0)
+  speck = List.filled_by(4, at => start + step * F64(at))
+  expect read_sky(clean, :bramble).matches[0] == 91 and initial_read(clean, :bramble) == "F"
+  expect initial_read(clean + speck, :bramble) == "P"
+}
+
 test "a whole stray stroke is worth scrubbing, however often the letter was gone over" (
   village: Village,
   written: Candidate,
