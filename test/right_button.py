@@ -4,145 +4,16 @@
 Stet's page tests can hold only the left button, so this sends the mouse's events by Chromium's
 DevTools protocol. `stet test --scripts` runs it.
 """
-import functools
-import http.server
-import json
-import os
-import shutil
-import subprocess
-import tempfile
-import threading
-import time
 import unittest
 
-CHROMIUM = os.environ.get("CHROME") or os.environ.get("CHROME_PATH") or shutil.which("chromium")
-
-# Frames come only when a test asks for them, so that a slow machine flies the same flight.
-FRAMES_ON_DEMAND = """{
-  let waiting = new Map(), lastId = 0, now = 0;
-  window.requestAnimationFrame = callback => (waiting.set(++lastId, callback), lastId);
-  window.cancelAnimationFrame = id => waiting.delete(id);
-  window.runFrames = async seconds => {
-    for (let frame = 0; frame < seconds * 4; frame++) {
-      const due = waiting;
-      waiting = new Map();
-      now += 250;
-      due.forEach(callback => callback(now));
-      await new Promise(resume => setTimeout(resume));
-    }
-  };
-  window.menus = [];
-  addEventListener("contextmenu", event => menus.push(event), true);
-}"""
+from support.chromium import GameTest
 
 
-class QuietFiles(http.server.SimpleHTTPRequestHandler):
-    def log_message(self, *_):
-        pass
-
-
-class Browser:
-    def __init__(self, profile):
-        # Chromium reads commands from file 3, and answers on file 4. As in Stet's own page tests,
-        # it runs without its sandbox, and loads nothing but this site.
-        self.process = subprocess.Popen(
-            ["sh", "-c", 'exec "$@" 3<&0 4>&1 </dev/null >/dev/null 2>&1', "sh", CHROMIUM,
-             "--headless", "--no-sandbox", "--disable-background-networking",
-             "--remote-debugging-pipe", f"--user-data-dir={profile}"],
-            stdin=subprocess.PIPE, stdout=subprocess.PIPE)
-        self.watchdog = threading.Timer(180, self.process.kill)
-        self.watchdog.daemon = True
-        self.watchdog.start()
-        self.last_id, self.session = 0, {}
-        tab = self.call("Target.createTarget", url="about:blank")
-        self.session = self.call("Target.attachToTarget", flatten=True, **tab)
-        self.resize(1280, 800)
-        self.call("Page.enable")
-        self.call("Page.addScriptToEvaluateOnNewDocument", source=FRAMES_ON_DEMAND)
-
-    def call(self, method, **params):
-        self.last_id += 1
-        command = {"id": self.last_id, "method": method, "params": params, **self.session}
-        self.process.stdin.write(json.dumps(command).encode() + b"\0")
-        self.process.stdin.flush()
-        while (message := self.next_message()).get("id") != self.last_id:
-            pass
-        assert "error" not in message, message
-        return message["result"]
-
-    def next_message(self):
-        message = bytearray()
-        while (byte := self.process.stdout.read(1)) != b"\0":
-            assert byte, "Chromium has stopped"
-            message += byte
-        return json.loads(message)
-
-    def evaluate(self, code):
-        answer = self.call("Runtime.evaluate", expression=code, awaitPromise=True, returnByValue=True)
-        assert "exceptionDetails" not in answer, answer
-        return answer["result"].get("value")
-
-    def resize(self, width, height):
-        self.call("Emulation.setDeviceMetricsOverride",
-                  width=width, height=height, deviceScaleFactor=1, mobile=False)
-
-    def close(self):
-        self.session = {}
-        self.call("Browser.close")
-        self.process.communicate()
-        self.watchdog.cancel()
-
-
-class RightButton(unittest.TestCase):
-    @classmethod
-    def setUpClass(cls):
-        assert CHROMIUM, "Put chromium on the PATH, or set CHROME_PATH."
-        files = functools.partial(QuietFiles, directory=os.environ["SITE"])
-        server = http.server.ThreadingHTTPServer(("127.0.0.1", 0), files)
-        cls.url = f"http://127.0.0.1:{server.server_port}"
-        threading.Thread(target=server.serve_forever, daemon=True).start()
-        cls.addClassCleanup(server.server_close)
-        cls.addClassCleanup(server.shutdown)
-
+class RightButton(GameTest):
     def setUp(self):
-        profile = tempfile.mkdtemp()
-        self.addCleanup(shutil.rmtree, profile, ignore_errors=True)
-        self.browser = Browser(profile)
-        self.addCleanup(self.browser.close)
-        self.browser.call("Page.navigate", url=self.url)
-        self.held = []
-        self.point_at(*self.middle_of("button.primary"))  # This is Take off.
-        self.press("left")
-        self.release("left")
+        self.open_game()
+        self.click("button.primary")  # This is Take off.
         self.point_at(*self.middle_of("#clearing"))
-
-    def middle_of(self, selector):
-        code = f"document.querySelector({selector!r})?.getBoundingClientRect().toJSON()"
-        while not (box := self.browser.evaluate(code)):
-            time.sleep(0.05)
-        return box["x"] + box["width"] / 2, box["y"] + box["height"] / 2
-
-    def send_mouse(self, kind, button):
-        buttons = sum({"left": 1, "right": 2}[held] for held in self.held)
-        self.browser.call("Input.dispatchMouseEvent", type=kind, x=self.x, y=self.y,
-                          button=button, buttons=buttons, clickCount=int(kind != "mouseMoved"))
-
-    def point_at(self, x, y):
-        self.x, self.y = x, y
-        self.send_mouse("mouseMoved", self.held[0] if self.held else "none")
-
-    def press(self, button):
-        self.held.append(button)
-        self.send_mouse("mousePressed", button)
-
-    def release(self, button):
-        self.held.remove(button)
-        self.send_mouse("mouseReleased", button)
-
-    def fly(self, seconds, expect_levers):
-        self.browser.evaluate(f"runFrames({seconds})")
-        code = "[...document.querySelectorAll('.lever[aria-pressed=true]')].map(on => on.ariaLabel)"
-        self.assertEqual(self.browser.evaluate(code), expect_levers)
 
     def reading(self):
         return self.browser.evaluate("document.querySelector('#reading').textContent")
