@@ -16,7 +16,7 @@ class RightButton(GameTest):
         self.point_at(*self.middle_of("#clearing"))
 
     def reading(self):
-        return self.browser.evaluate("document.querySelector('#reading').textContent")
+        return self.text_of("#reading")
 
     def test_it_scrubs_out_what_the_left_button_wrote_and_opens_no_menu(self):
         self.fly(5, expect_levers=[])
@@ -61,7 +61,6 @@ class RightButton(GameTest):
 
     def test_it_scrubs_and_opens_no_menu_wherever_it_is_pressed(self):
         controls = [f"[aria-label={label}]" for label in ["Smoke", "Scrub", "Sound", "Pause"]]
-        self.fly(0.25, expect_levers=[])  # The page's first frame only starts its clock.
         for size in [(1280, 800), (800, 1000)]:
             self.browser.resize(*size)
             for part in [*controls, ".airspeed", ".count", ".crowd", ".purse", ".news", "#clearing"]:

@@ -15,6 +15,8 @@ CHROMIUM = os.environ.get("CHROME") or os.environ.get("CHROME_PATH") or shutil.w
 # Frames come only when a test asks for them, so that a slow machine flies the same flight.
 FRAMES_ON_DEMAND = """{
   let waiting = new Map(), lastId = 0, now = 0;
+  const requestRealFrame = requestAnimationFrame;
+  window.settle = () => new Promise(resume => requestRealFrame(() => requestRealFrame(resume)));
   window.requestAnimationFrame = callback => (waiting.set(++lastId, callback), lastId);
   window.cancelAnimationFrame = id => waiting.delete(id);
   window.runFrames = async seconds => {
@@ -77,9 +79,10 @@ class Browser:
         assert "exceptionDetails" not in answer, answer
         return answer["result"].get("value")
 
-    def resize(self, width, height):
+    def resize(self, width, height, is_phone=False):
         self.call("Emulation.setDeviceMetricsOverride",
-                  width=width, height=height, deviceScaleFactor=1, mobile=False)
+                  width=width, height=height, deviceScaleFactor=1, mobile=is_phone)
+        self.call("Emulation.setTouchEmulationEnabled", enabled=is_phone, maxTouchPoints=5)
 
     def close(self):
         self.session = {}
@@ -99,18 +102,32 @@ class GameTest(unittest.TestCase):
         cls.addClassCleanup(server.server_close)
         cls.addClassCleanup(server.shutdown)
 
-    def open_game(self):
+    def open_game(self, phone=None):
         profile = tempfile.mkdtemp()
         self.addCleanup(shutil.rmtree, profile, ignore_errors=True)
         self.browser = Browser(profile)
         self.addCleanup(self.browser.close)
+        if phone:
+            self.browser.resize(*phone, is_phone=True)
         self.browser.call("Page.navigate", url=self.url)
-        self.held = []
+        self.held, self.fingers = [], {}
+        self.box_of("#sky")
+        self.run_frames(0.25)  # The page's first frame only starts its clock.
 
-    def middle_of(self, selector):
+    def run_frames(self, seconds):
+        self.browser.evaluate(f"runFrames({seconds})")
+
+    def text_of(self, selector):
+        return self.browser.evaluate(f"document.querySelector({selector!r})?.textContent")
+
+    def box_of(self, selector):
         code = f"document.querySelector({selector!r})?.getBoundingClientRect().toJSON()"
         while not (box := self.browser.evaluate(code)):
             time.sleep(0.05)
+        return box
+
+    def middle_of(self, selector):
+        box = self.box_of(selector)
         return box["x"] + box["width"] / 2, box["y"] + box["height"] / 2
 
     def send_mouse(self, kind, button):
@@ -135,7 +152,31 @@ class GameTest(unittest.TestCase):
         self.press("left")
         self.release("left")
 
+    def send_touch(self, kind, fingers):
+        points = [{"id": finger, "x": x, "y": y} for finger, (x, y) in fingers.items()]
+        self.browser.call("Input.dispatchTouchEvent", type=kind, touchPoints=points)
+
+    def touch(self, finger, place):
+        self.fingers[finger] = place
+        self.send_touch("touchStart", self.fingers)
+
+    def slide(self, ends):
+        """Moves each of these fingers to its place, all at once."""
+        for steps_left in range(5, 0, -1):
+            for finger, end in ends.items():
+                self.fingers[finger] = [now + (then - now) / steps_left
+                                        for now, then in zip(self.fingers[finger], end)]
+            self.send_touch("touchMove", self.fingers)
+
+    def lift(self, finger):
+        self.send_touch("touchEnd", {finger: self.fingers.pop(finger)})
+        self.browser.evaluate("settle()")
+
+    def tap(self, place):
+        self.touch(9, place)
+        self.lift(9)
+
     def fly(self, seconds, expect_levers):
-        self.browser.evaluate(f"runFrames({seconds})")
+        self.run_frames(seconds)
         code = "[...document.querySelectorAll('.lever[aria-pressed=true]')].map(on => on.ariaLabel)"
         self.assertEqual(self.browser.evaluate(code), expect_levers)
