@@ -120,6 +120,11 @@ class GameTest(unittest.TestCase):
     def text_of(self, selector):
         return self.browser.evaluate(f"document.querySelector({selector!r})?.textContent")
 
+    def choose(self, label):
+        """Works a button wherever it is, even off the screen."""
+        self.browser.evaluate(f"""[...document.querySelectorAll("button")]
+            .find(button => (button.ariaLabel ?? button.textContent) == {label!r}).click(), settle()""")
+
     def box_of(self, selector):
         code = f"document.querySelector({selector!r})?.getBoundingClientRect().toJSON()"
         while not (box := self.browser.evaluate(code)):
@@ -151,6 +156,13 @@ class GameTest(unittest.TestCase):
         self.point_at(*self.middle_of(selector))
         self.press("left")
         self.release("left")
+
+    def press_key(self, name):
+        number, text = {"Escape": (27, ""), "Enter": (13, "\r")}[name]
+        for kind in ["keyDown", "keyUp"]:
+            self.browser.call("Input.dispatchKeyEvent", type=kind, key=name, code=name,
+                              windowsVirtualKeyCode=number, text=text)
+        self.browser.evaluate("settle()")
 
     def send_touch(self, kind, fingers):
         points = [{"id": finger, "x": x, "y": y} for finger, (x, y) in fingers.items()]
