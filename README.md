@@ -5,7 +5,7 @@ A skywriting game on a 2D canvas. A village is choosing a mascot, and you're the
 It's written in Stet, whose pages are experimental. It has only been tried in Chromium. The smallest windows that it's meant for are 280 by 568 upright, and 568 by 320 on its side. In a smaller one, such as 360 by 375, the guide is tiny.
 
     stet run --watch      # serves the page, and needs Node 22.15 or later
-    stet test --scripts   # the page tests need Chromium, and the script needs Python 3 too
+    stet test --scripts   # the page tests need Chromium, and the scripts need Python 3 too
     stet prove
 
 ## How to fly
@@ -19,6 +19,8 @@ It's written in Stet, whose pages are experimental. It has only been tried in Ch
 The mouse steers and lays smoke over the boards too, in any shape of window. A left press that begins on a lever, Sound or Pause only works that button.
 
 Write over the dots, and scrub the crosses. A climb costs speed and a long one stalls, so dive first. Escape pauses, and so does leaving the tab. After the last box, L lands. At the edge of the airspace, the plane turns back by itself. While it's off the screen or behind a panel, a marker points to it.
+
+**No flying time passes while the page is zoomed in** by a pinch, wherever that was made. The flight waits, with its clock stopped and its engine silent, and says to pinch out. It goes on as soon as the whole page is in view. On any screen that's zoomed in, a pinch works everywhere, even on the sky and the levers, where two fingers otherwise never zoom.
 
 Smoke stays only in the **writing area**, which is the same on every screen. Where a letter is 440 tall, it goes 360 to each side of the guide's middle, and 300 above and below. Smoke that's laid outside it, or blown out of it, thins away as scrubbed smoke does, and isn't read. The area has a faint outline during a flight. Then and on the last screen it's all in view, clear of the boards, levers, fee, announcement and paper. To make room, a wide window shrinks the scene if it has to, and a short upright phone slides it down and keeps the guide's size.
 
@@ -144,12 +146,13 @@ These hold for every election and every way of flying. The claims are in site/sr
 - The announcements, the paper's report, and remembering the rosettes. Their goals, the pay and how to land are a tap away on the same fifteen screens.
 - With reduced motion, the menu and the last screen hold still, and the last keeps no scrubbed smoke.
 - The page: its keys, held or pressed, both mouse buttons and touch, pausing, the plane's marker, and what the boards and the canvas show. The mouse is tried over each panel and button, in wide and tall windows. A page test can hold only the left button, so test/right_button.py drives Chromium for the right one.
+- The wait for a zoom, on each way into a flight, and pinching out again (test/zoom.py).
 
 No test covers how the sound sounds.
 
 ## The code
 
-In site/src, rules/ has the game, with no vars or views. scene/ paints the canvas, views/ has the markup, and game.stet and input.stet have the state.
+In site/src, rules/ has the game, with no vars or views. scene/ paints the canvas, views/ has the markup, and game.stet, input.stet and zoom.stet have the state.
 
 The page uses Stet's look, icons, dialog and popover. It leaves out these parts:
 

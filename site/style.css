@@ -55,6 +55,9 @@ main :is(small, kbd) { font-size: 0.85em }
 .at-flying button { pointer-events: auto }
 .at-flying :is(#sky, #surround) { cursor: crosshair }
 
+/* A zoom may leave any part of the page in view, so a pinch has to work on all of it. */
+[data-view="zoomed"], [data-view="zoomed"] * { touch-action: auto !important }
+
 .paper {
   border-radius: 0.8em;
   color: var(--ink);

@@ -8,6 +8,8 @@ import ./views/menu { Menu }
 import ./views/purse { Purse }
 import ./views/sky { Sky, scrub_from_anywhere }
 import ./views/slip { SlipBoard }
+import ./views/zoom_notice { ZoomNotice }
+import ./zoom
 
 // A key that's let go in another window is never reported, and nobody is flying anyway.
 task pause_when_away {
@@ -35,6 +37,7 @@ fn press_key(event: KeyEvent) {
 view Page() {
   <main
     class="at-{game.phase.name} light"
+    data-view={if zoom.closeup is none { "whole" } else { "zoomed" }}
     on.keydown={press_key(event)}
     on.keyup={input.release_key(event.code)}
     on.pointerdown={scrub_from_anywhere(event)}
@@ -54,6 +57,7 @@ view Page() {
       <Announcement/>
       <Cockpit/>
     }
+    if game.is_waiting and zoom.closeup is some(closeup) { <ZoomNotice closeup={closeup}/> }
     if game.phase == :paused { <PauseDialog/> }
   </main>
 }

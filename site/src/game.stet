@@ -8,6 +8,7 @@ import ./rules/ticks { tick_seconds, ticks_per_second }
 import ./rules/tour { Tour }
 import ./rules/villages { Village }
 import ./sound
+import ./zoom
 
 // The display behind the menu starts partway through, so that there's already a letter to see.
 const display_head_start = 9 * ticks_per_second
@@ -26,6 +27,9 @@ pub var tour: Tour? = none
 
 pub live is_in_flight = @phase is :flying | :paused
 
+// A zoom would hide the controls, so the flight waits until it's undone.
+pub live is_waiting = @phase == :flying and zoom.closeup is not none
+
 // Time that has passed, but doesn't yet make a whole tick.
 pub var spare_seconds = 0.0
 pub var seconds_cheered = 0.0
@@ -41,7 +45,7 @@ task open_menu { show_menu(:puddle) }
 
 live engine_speed = @flight.plane.speed.round()
 
-live engine_loudness = if @phase != :flying {
+live engine_loudness = if @phase != :flying or @is_waiting {
   0.0
 } else if @flight.trail == :wash {
   0.09
@@ -102,7 +106,7 @@ pub fn land_now() {
 }
 
 pub fn advance(seconds: F64) {
-  if @phase == :paused { return }
+  if @phase == :paused or @is_waiting { return }
   if @phase == :landed { @seconds_cheered += seconds }
   @spare_seconds += seconds
   while @spare_seconds >= tick_seconds {

@@ -48,6 +48,7 @@ fn rect_over_sky(selector: Str) -> Rect? {
 fn is_mouse(event: PointerEvent) -> Bool { not event.touch and not event.pen }
 
 fn steer_toward(event: PointerEvent) {
+  if game.is_waiting { return }  // These are the fingers of a pinch.
   camera = measure_camera() else return
   sky = page.rect("#sky") else return
   input.point_at(camera.place_at(event.client_x - sky.x, event.client_y - sky.y))
