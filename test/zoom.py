@@ -142,6 +142,21 @@ class Zoom(GameTest):
         self.run_frames(1)
         self.assertEqual(self.text_of("#knots"), "75")
 
+    def test_a_finger_that_rests_on_pause_for_a_pinch_does_not_press_it(self):
+        self.open_game((390, 800))
+        self.choose("Take off")
+        self.browser.call("Emulation.setPageScaleFactor", pageScaleFactor=1.2)
+        self.drag(0, 0)
+        view, (x, y) = self.view(), self.middle_of("[aria-label=Pause]")
+        x, y = x - view["x"], y - view["y"]
+        self.touch(1, (x, y))
+        self.touch(2, (x, y - 300))
+        self.slide({2: (x, y - 120)})
+        self.lift(2)
+        self.slide({1: self.middle_of("[aria-label=Pause]")})  # It has moved, as the page shrank.
+        self.lift(1)
+        self.expect_flying()
+
     def test_flying_with_two_fingers_never_zooms(self):
         for phone in [(800, 390), (390, 800)]:
             self.open_game(phone)

@@ -1,4 +1,5 @@
 // The controls of a flight, with several fingers on the screen at once.
+import random { Rng }
 import test_tabs { BrowserTab, css, open_blank_tab, wait }
 import ./browsing { is_on }
 
@@ -28,6 +29,11 @@ fn touch(tab: BrowserTab, part: Str, finger: Int) {
   tab.finger_down(css("main"), x, y, finger: finger)
 }
 
+fn slide_to(tab: BrowserTab, part: Str, finger: Int) {
+  (x, y) = middle_of(tab, part)
+  tab.finger_move(css("main"), x, y, finger: finger)
+}
+
 fn tap_with(tab: BrowserTab, part: Str, finger: Int) {
   touch(tab, part, finger)
   tab.finger_up(finger: finger)
@@ -53,4 +59,92 @@ test "Sound and Pause answer a second finger, and lifting the first presses noth
   tab.tap("Fly on")
   wait(1s)
   expect tab.texts(css("#clock")) == ["88 s"] and not is_on(tab, "Smoke")
+}
+
+// Finger 1 or 2 comes down, slides or is lifted. It may slide onto a button, but never starts
+// there.
+fn fidget(tab: BrowserTab, edit down: Set<Int>, edit rng: Rng) {
+  starts: List<Text> = [css("#clearing"), "Smoke", "Scrub", css(".airspeed"), css(".count")]
+  ends = starts + ["Sound", "Pause"]
+  finger = 1 + rng.below(2)
+  if not down.has(finger) {
+    touch(tab, starts[rng.below(starts.size)], finger)
+    down.add(finger)
+  } else if rng.chance(0.5) {
+    slide_to(tab, ends[rng.below(ends.size)], finger)
+  } else {
+    tab.finger_up(finger: finger)
+    down.swap_remove(finger)
+  }
+}
+
+test "whatever other fingers do, Sound and Pause answer each tap once, and nothing else" {
+  set_time_limit(5m)
+  (width, height) = each(phones)
+  tab = take_off_by_touch(width, height)
+  var rng = random.new(width), down = Set<Int>(), has_sound = true
+  for _ in 0..30 {
+    button = if rng.chance(0.5) { "Sound" } else { "Pause" }
+    for _ in 0..rng.below(4) { fidget(tab, edit down, edit rng) }
+    touch(tab, button, 3)
+    for _ in 0..rng.below(3) { fidget(tab, edit down, edit rng) }
+    expect is_on(tab, "Sound") == has_sound and not tab.is_visible("Fly on")
+
+    tab.finger_up(finger: 3)
+    for finger in down { tab.finger_up(finger: finger) }
+    down = Set<Int>()
+    wait(500ms)
+    expect tab.is_visible("Fly on") == (button == "Pause")
+    if button == "Pause" { tab.press("escape") } else { has_sound = not has_sound }
+    expect is_on(tab, "Sound") == has_sound
+  }
+}
+
+test "Sound and Pause answer a tap while the browser has taken other fingers for a pinch" {
+  set_time_limit(2m)
+  tab = take_off_by_touch(390, 800)
+  tab.finger_down(css("main"), 20.0, 60.0, finger: 1)
+  tab.finger_down(css("main"), 370.0, 60.0, finger: 2)
+  tab.finger_move(css("main"), 200.0, 60.0, finger: 2)
+  tap_with(tab, "Sound", 3)
+  expect not is_on(tab, "Sound")
+  tap_with(tab, "Pause", 3)
+  expect tab.is_visible("Fly on")
+}
+
+test "it's no tap if a finger slides onto Sound or Pause, or off it, or is interrupted" {
+  set_time_limit(2m)
+  ((width, height), button) = (each(phones), each("Sound", "Pause"))
+  tab = take_off_by_touch(width, height)
+  for (start, end) in [(css("#clearing"), button), (button, css("#clearing"))] {
+    touch(tab, start, 1)
+    slide_to(tab, end, 1)
+    tab.finger_up()
+  }
+
+  touch(tab, button, 1)
+  tab.cancel_touch()
+  wait(500ms)
+  expect is_on(tab, "Sound") and not tab.is_visible("Fly on")
+}
+
+test "a lone tap, a click and Enter each work Sound and Pause once, in any order" {
+  set_time_limit(2m)
+  (width, height) = each(phones)
+  tab = take_off_by_touch(width, height)
+  for done, way in ["tap", "click", "enter", "tap", "enter", "click", "tap"] {
+    for button in ["Sound", "Pause"] {
+      match way {
+        "tap" => tab.tap(button)
+        "click" => tab.click(button)
+        else => tab.press_in(button, "enter")
+      }
+
+      wait(500ms)
+    }
+
+    expect tab.is_visible("Fly on")
+    tab.click("Fly on")
+    expect is_on(tab, "Sound") == (done % 2 == 1)
+  }
 }
