@@ -18,6 +18,8 @@ It's written in Stet, whose pages are experimental. It has only been tried in Ch
 
 The mouse steers and lays smoke over the boards too, in any shape of window. A left press that begins on a lever, Sound or Pause only works that button.
 
+Sound and Pause each answer a tap once, whatever other fingers are doing. A tap is a finger that comes down on the button and is lifted there.
+
 Write over the dots, and scrub the crosses. A climb costs speed and a long one stalls, so dive first. Escape pauses, and so does leaving the tab. After the last box, L lands. At the edge of the airspace, the plane turns back by itself. While it's off the screen or behind a panel, a marker points to it.
 
 **No flying time passes while the page is zoomed in** by a pinch, wherever that was made. The flight waits, with its clock stopped and its engine silent, and says to pinch out. It goes on as soon as the whole page is in view. On any screen that's zoomed in, a pinch works everywhere, even on the sky and the levers, where two fingers otherwise never zoom.
@@ -146,6 +148,7 @@ These hold for every election and every way of flying. The claims are in site/sr
 - The announcements, the paper's report, and remembering the rosettes. Their goals, the pay and how to land are a tap away on the same fifteen screens.
 - With reduced motion, the menu and the last screen hold still, and the last keeps no scrubbed smoke.
 - The page: its keys, held or pressed, both mouse buttons and touch, pausing, the plane's marker, and what the boards and the canvas show. The mouse is tried over each panel and button, in wide and tall windows. A page test can hold only the left button, so test/right_button.py drives Chromium for the right one.
+- Taps on Sound and Pause, while two other fingers come, slide and go at random.
 - The wait for a zoom, on each way into a flight, and pinching out again (test/zoom.py).
 
 No test covers how the sound sounds.
@@ -159,4 +162,6 @@ The page uses Stet's look, icons, dialog and popover. It leaves out these parts:
 - widgets/tooltips needs a pointer that rests or the keyboard's focus, and the goals have to be found by touch.
 - widgets/shortcuts runs a command for a press, and these keys are held, or like L go by their place on the keyboard.
 - widgets/toasts go away by themselves, and an announcement has to stay until the next box. A toast for a scoop would lie over the levers.
+- extra/gestures makes no tap of a finger that slips a little, and hears only pointer events, which a browser stops sending during a pinch. Pause has to answer then too.
+- extra/zoomable enlarges one picture in a frame, and the small print is enlarged by the browser's own zoom.
 - extra/data_table waives a safeguard against injected text (`markup.attribute_text`), and adds a third to the download, so the pay slip is a plain table. package.stet refuses any such waiver.

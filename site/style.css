@@ -52,7 +52,7 @@ main :is(small, kbd) { font-size: 0.85em }
 /* In flight, the pointer steers even while it's over a panel. */
 .at-flying { -webkit-user-select: none; user-select: none }
 .at-flying > :not(#sky, #surround) { pointer-events: none }
-.at-flying button { pointer-events: auto }
+.at-flying button { pointer-events: auto; touch-action: none }
 .at-flying :is(#sky, #surround) { cursor: crosshair }
 
 /* A zoom may leave any part of the page in view, so a pinch has to work on all of it. */

@@ -13,7 +13,6 @@
   display: flex;
   align-items: center;
   justify-content: space-between;
-  touch-action: none;
 }
 
 .lever small { color: inherit }

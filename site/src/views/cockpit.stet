@@ -9,6 +9,7 @@ import ./briefing { GiveUp }
 import ./goals { Goals }
 import ./menu { HowToFly }
 import ./sky { is_right_button }
+import ./tap_button { TapButton }
 
 // This makes the cruising speed one that suits a biplane.
 const knots_per_speed = 0.5
@@ -23,12 +24,10 @@ pub view Cockpit() {
       <strong id="knots">{@knots.to_fixed(0)}</strong>
       " knots"
     </p>
-    <button class="plain" aria-label="Sound" aria-pressed={sound.is_on} on.click={sound.toggle()}>
+    <TapButton aria-label="Sound" aria-pressed={sound.is_on} on.press={sound.toggle()}>
       <Icon name={if sound.is_on { icons.volume_2 } else { icons.volume_x }}/>
-    </button>
-    <button class="plain" aria-label="Pause" on.click={game.pause()}>
-      <Icon name={icons.pause}/>
-    </button>
+    </TapButton>
+    <TapButton aria-label="Pause" on.press={game.pause()}><Icon name={icons.pause}/></TapButton>
   </div>
 }
 
