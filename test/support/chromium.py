@@ -39,13 +39,13 @@ class QuietFiles(http.server.SimpleHTTPRequestHandler):
 
 
 class Browser:
-    def __init__(self, profile):
+    def __init__(self, profile, flags):
         # Chromium reads commands from file 3, and answers on file 4. As in Stet's own page tests,
         # it runs without its sandbox, and loads nothing but this site.
         self.process = subprocess.Popen(
             ["sh", "-c", 'exec "$@" 3<&0 4>&1 </dev/null >/dev/null 2>&1', "sh", CHROMIUM,
              "--headless", "--no-sandbox", "--disable-background-networking",
-             "--remote-debugging-pipe", f"--user-data-dir={profile}"],
+             "--remote-debugging-pipe", f"--user-data-dir={profile}", *flags],
             stdin=subprocess.PIPE, stdout=subprocess.PIPE)
         self.watchdog = threading.Timer(180, self.process.kill)
         self.watchdog.daemon = True
@@ -102,10 +102,10 @@ class GameTest(unittest.TestCase):
         cls.addClassCleanup(server.server_close)
         cls.addClassCleanup(server.shutdown)
 
-    def open_game(self, phone=None):
+    def open_game(self, phone=None, flags=()):
         profile = tempfile.mkdtemp()
         self.addCleanup(shutil.rmtree, profile, ignore_errors=True)
-        self.browser = Browser(profile)
+        self.browser = Browser(profile, flags)
         self.addCleanup(self.browser.close)
         if phone:
             self.browser.resize(*phone, is_phone=True)
