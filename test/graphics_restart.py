@@ -19,6 +19,8 @@ WATCH_SKY = """{
     pen.drawImage(sky, 0, 0);
     return pen.getImageData(0, 0, sky.width, sky.height).data;
   };
+  window.pixelsUnlike = earlier =>
+    pixels().filter((level, at) => Math.abs(level - earlier[at]) > 8).length;
   // This leaves out the bottom third, where the sun and the village are as bright as smoke.
   window.pixelsLike = color => {
     const [all, wanted] = [pixels(), color.match(/\\d+/g)];
@@ -43,6 +45,18 @@ class GraphicsRestart(GameTest):
             time.sleep(0.1)
         time.sleep(1)  # Each canvas comes back in its own time.
 
+    def run_frames(self, seconds):
+        """Drawing without a real GPU is slow, so this throws away all but the last frame."""
+        self.browser.evaluate(f"""(async () => {{
+          for (let frame = 0; frame < {seconds} * 4; frame++) {{
+            const done = runFrame(250);
+            for (let turn = 0; turn < 20; turn++) await null;  // The page paints, but can't show it.
+            document.querySelector("#sky").getContext("2d").reset();
+            await done;
+          }}
+          await runFrame(0);
+        }})()""")
+
     def leaders_color(self):
         return self.browser.evaluate("document.querySelector('.news p').style.backgroundColor")
 
@@ -50,10 +64,11 @@ class GraphicsRestart(GameTest):
         return self.browser.evaluate(f"pixelsLike({color!r})")
 
     def expect_smoke_to_show_as_it_is_laid(self):
-        self.point_at(*self.middle_of("#clearing"))
-        self.run_frames(3)
+        self.point_at(230, 120)
+        self.run_frames(4)
         color = self.leaders_color()
         before = self.pixels_like(color)
+        self.point_at(420, 200)
         self.press("left")
         self.fly(4, expect_levers=["Smoke"])
         self.release("left")
@@ -68,6 +83,32 @@ class GraphicsRestart(GameTest):
         self.choose("Fly on")
         self.run_frames(0.25)
         self.assertGreater(self.pixels_like(self.leaders_color()), smoke * 0.8)
+
+    def expect_the_same_picture_after_a_restart(self):
+        self.browser.evaluate("runFrame(0).then(() => { window.earlier = pixels() })")
+        self.restart_graphics()
+        self.assertGreater(self.browser.evaluate("pixelsUnlike(earlier)"), 100_000, "not wiped")
+        self.assertEqual(self.browser.evaluate("runFrame(0).then(() => pixelsUnlike(earlier))"), 0)
+
+    def test_the_whole_picture_comes_back_on_the_menu_and_again_in_flight(self):
+        self.expect_the_same_picture_after_a_restart()
+        self.choose("Take off")
+        self.expect_smoke_to_show_as_it_is_laid()
+        self.expect_the_same_picture_after_a_restart()
+
+        first_color = self.leaders_color()
+        while self.leaders_color() == first_color:
+            self.run_frames(1)
+        self.expect_smoke_to_show_as_it_is_laid()
+
+    def test_the_whole_picture_comes_back_on_the_last_screen(self):
+        self.choose("Take off")
+        self.expect_smoke_to_show_as_it_is_laid()
+        self.run_frames(55)
+        self.choose("Pause")
+        self.choose("Land now")
+        self.run_frames(3)
+        self.expect_the_same_picture_after_a_restart()
 
 
 unittest.main()

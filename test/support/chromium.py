@@ -19,14 +19,15 @@ FRAMES_ON_DEMAND = """{
   window.settle = () => new Promise(resume => requestRealFrame(() => requestRealFrame(resume)));
   window.requestAnimationFrame = callback => (waiting.set(++lastId, callback), lastId);
   window.cancelAnimationFrame = id => waiting.delete(id);
+  window.runFrame = milliseconds => {
+    const due = waiting;
+    waiting = new Map();
+    now += milliseconds;
+    due.forEach(callback => callback(now));
+    return new Promise(resume => setTimeout(resume));
+  };
   window.runFrames = async seconds => {
-    for (let frame = 0; frame < seconds * 4; frame++) {
-      const due = waiting;
-      waiting = new Map();
-      now += 250;
-      due.forEach(callback => callback(now));
-      await new Promise(resume => setTimeout(resume));
-    }
+    for (let frame = 0; frame < seconds * 4; frame++) await runFrame(250);
   };
   window.menus = [];
   addEventListener("contextmenu", event => menus.push(event), true);
