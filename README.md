@@ -24,7 +24,7 @@ Write over the dots, and scrub the crosses. A climb costs speed and a long one s
 
 **No flying time passes while the page is zoomed in** by a pinch, wherever that was made. The flight waits, with its clock stopped and its engine silent, and says to pinch out. It goes on as soon as the whole page is in view. On any screen that's zoomed in, a pinch works everywhere, even on the sky and the levers, where two fingers otherwise never zoom.
 
-Smoke stays only in the **writing area**, which is the same on every screen. Where a letter is 440 tall, it goes 360 to each side of the guide's middle, and 300 above and below. Smoke that's laid outside it, or blown out of it, thins away as scrubbed smoke does, and isn't read. The area has a faint outline during a flight. Then and on the last screen it's all in view, clear of the boards, levers, fee, announcement and paper. To make room, a wide window shrinks the scene if it has to, and a short upright phone slides it down and keeps the guide's size.
+Smoke stays only in the **writing area**, which is the same on every screen. Where a letter is 440 tall, it goes 360 to each side of the guide's middle, and 300 above and below. Smoke that's laid outside it, or blown out of it, thins away as scrubbed smoke does, and isn't read. The area has a faint outline during a flight. Then and on the last screen it's all in view, clear of the boards, levers, fee, announcement and paper. To make room, a wide window shrinks the scene if it has to, and a short upright phone slides it down and keeps the guide's size. If the browser's graphics restart, the smoke comes back with the rest of the scene.
 
 | Village | Initials | Wind | Time left at the last box |
 |-|-|-|-|
@@ -150,6 +150,7 @@ These hold for every election and every way of flying. The claims are in site/sr
 - The page: its keys, held or pressed, both mouse buttons and touch, pausing, the plane's marker, and what the boards and the canvas show. The mouse is tried over each panel and button, in wide and tall windows. A page test can hold only the left button, so test/right_button.py drives Chromium for the right one.
 - Taps on Sound and Pause, while two other fingers come, slide and go at random.
 - The wait for a zoom, on each way into a flight, and pinching out again (test/zoom.py).
+- The whole picture comes back after Chromium's graphics restart, on the menu, in flight and on the last screen, and new smoke shows (test/graphics_restart.py).
 
 No test covers how the sound sounds.
 

@@ -12,9 +12,17 @@ pub fn make_stamps() -> Stamps {
   Map.of(Mascot.all, mascot => (mascot, make_stamp(mascot.color)))
 }
 
-fn make_stamp(color: Str) -> OffscreenCanvas {
+fn make_stamp(color: Literal) -> OffscreenCanvas {
   stamp = OffscreenCanvas(64, 64)
-  pen = stamp.get_context("2d") else return stamp
+  paint_stamp(stamp, color)
+
+  // A canvas comes back blank when the browser's graphics restart.
+  stamp.on_contextrestored(_ => paint_stamp(stamp, color))
+  stamp
+}
+
+fn paint_stamp(stamp: OffscreenCanvas, color: Str) {
+  pen = stamp.get_context("2d") else return
   glow = pen.create_radial_gradient(32, 32, 0, 32, 32, 32)
   glow.add_color_stop(0, color)
   glow.add_color_stop(0.55, "{color}bb")
@@ -30,7 +38,6 @@ fn make_stamp(color: Str) -> OffscreenCanvas {
   pen.global_composite_operation = :source_atop
   pen.fill_style = daylight
   pen.fill_rect(0, 0, 64, 64)
-  stamp
 }
 
 pub fn draw_smoke(pen: Pen, stamps: Stamps, flight: Flight) {
