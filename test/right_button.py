@@ -74,5 +74,20 @@ class RightButton(GameTest):
                     self.fly(0.25, expect_levers=[])
                     self.assertTrue(self.browser.evaluate("menus.pop().defaultPrevented"))
 
+    def test_it_takes_over_from_a_left_press_on_the_smoke_lever(self):
+        self.point_at(*self.middle_of("[aria-label=Smoke]"))
+        self.press("left")
+        self.press("right")
+        self.fly(0.25, expect_levers=["Scrub"])
+        self.release("right")
+        self.fly(0.25, expect_levers=["Smoke"])
+        self.press("right")
+        self.release("left")
+        self.point_at(640, 600)
+        self.fly(1, expect_levers=["Scrub"])
+        self.assertGreater(int(self.text_of("#knots")), 85)  # It dives after the mouse.
+        self.release("right")
+        self.fly(0.25, expect_levers=[])
+
 
 unittest.main()
