@@ -137,7 +137,7 @@ class GameTest(unittest.TestCase):
         return box["x"] + box["width"] / 2, box["y"] + box["height"] / 2
 
     def send_mouse(self, kind, button):
-        buttons = sum({"left": 1, "right": 2}[held] for held in self.held)
+        buttons = sum({"left": 1, "right": 2, "middle": 4}[held] for held in self.held)
         self.browser.call("Input.dispatchMouseEvent", type=kind, x=self.x, y=self.y,
                           button=button, buttons=buttons, clickCount=int(kind != "mouseMoved"))
 
@@ -158,12 +158,11 @@ class GameTest(unittest.TestCase):
         self.press("left")
         self.release("left")
 
-    def press_key(self, name):
-        number, text = {"Escape": (27, ""), "Enter": (13, "\r")}[name]
-        for kind in ["keyDown", "keyUp"]:
-            self.browser.call("Input.dispatchKeyEvent", type=kind, key=name, code=name,
-                              windowsVirtualKeyCode=number, text=text)
-        self.browser.evaluate("settle()")
+    def key_down(self, code):
+        self.browser.call("Input.dispatchKeyEvent", type="keyDown", code=code)
+
+    def key_up(self, code):
+        self.browser.call("Input.dispatchKeyEvent", type="keyUp", code=code)
 
     def send_touch(self, kind, fingers):
         points = [{"id": finger, "x": x, "y": y} for finger, (x, y) in fingers.items()]
@@ -189,7 +188,10 @@ class GameTest(unittest.TestCase):
         self.touch(9, place)
         self.lift(9)
 
+    def lit_levers(self):
+        code = "[...document.querySelectorAll('.lever[aria-pressed=true]')].map(on => on.ariaLabel)"
+        return self.browser.evaluate(code)
+
     def fly(self, seconds, expect_levers):
         self.run_frames(seconds)
-        code = "[...document.querySelectorAll('.lever[aria-pressed=true]')].map(on => on.ariaLabel)"
-        self.assertEqual(self.browser.evaluate(code), expect_levers)
+        self.assertEqual(self.lit_levers(), expect_levers)

@@ -1,0 +1,58 @@
+#!/usr/bin/env python3
+"""Presses and lets go of everything that asks for Smoke or Scrub, in drawn orders, in Chromium."""
+import random
+import unittest
+
+from support.chromium import GameTest
+
+SMOKE, SCRUB = "[aria-label=Smoke]", "[aria-label=Scrub]"
+
+# What a left press asks for, by where it begins.
+LEFT_PRESS = {"#clearing": "Smoke", ".count": "Smoke", SMOKE: "Smoke", SCRUB: "Scrub",
+              "[aria-label=Sound]": None}
+KEYS = {"Space": "Smoke", "KeyX": "Scrub"}
+
+
+class Holding(GameTest):
+    def move_mouse(self):
+        self.under_mouse = self.draw.choice(list(LEFT_PRESS))
+        self.point_at(*self.middle_of(self.under_mouse))
+        return f"point at {self.under_mouse}"
+
+    def toggle(self, holder, asks_for, press, release):
+        if holder in self.asked:
+            del self.asked[holder]
+            release(holder)
+            return f"let go of {holder}"
+        self.asked[holder] = asks_for
+        press(holder)
+        return f"press {holder} for {asks_for}"
+
+    def work_button(self):
+        button = self.draw.choice(["left", "left", "right", "right", "middle"])
+        asks_for = {"left": LEFT_PRESS[self.under_mouse], "right": "Scrub", "middle": None}[button]
+        return self.toggle(button, asks_for, self.press, self.release)
+
+    def work_key(self):
+        key = self.draw.choice(list(KEYS))
+        return self.toggle(key, KEYS[key], self.key_down, self.key_up)
+
+    def try_steps(self, size, steps, is_phone=False):
+        self.open_game()
+        self.browser.resize(*size, is_phone)
+        self.choose("Take off")
+        self.draw, self.asked = random.Random(str(size)), {}
+        story = [self.move_mouse()]
+        for _ in range(200):
+            story.append(self.draw.choice(steps)())
+            self.browser.evaluate("runFrame(20)")
+            wanted = [lever for lever in ["Scrub", "Smoke"] if lever in self.asked.values()]
+            self.assertEqual(self.lit_levers(), wanted[:1], f"after {story[-6:]}")
+
+    def test_the_plane_does_just_what_the_mouse_and_the_keys_ask(self):
+        for size in [(1280, 800), (600, 800)]:
+            with self.subTest(size=size):
+                self.try_steps(size, [self.move_mouse, self.work_key] + [self.work_button] * 3)
+
+
+unittest.main()
