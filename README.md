@@ -16,7 +16,7 @@ It's written in Stet, whose pages are experimental. It has only been tried in Ch
 | Keys | ↑ pulls, ↓ pushes, ← or → rolls over. WASD works too | Hold Space | Hold X or Shift |
 | Touch | Lead the plane with one finger | Hold Smoke | Hold Scrub |
 
-The mouse steers and lays smoke over the boards too, in any shape of window. A left press that begins on a lever, Sound or Pause only works that button.
+The mouse steers and lays smoke over the boards too, in any shape of window. A left press that begins on a lever, Sound or Pause only works that button. The right button scrubs and steers wherever it's pressed, even if the left is down.
 
 Sound and Pause each answer a tap once, whatever other fingers are doing. A tap is a finger that comes down on the button and is lifted there.
 

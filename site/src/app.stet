@@ -1,12 +1,13 @@
 import ./game
 import ./input
+import ./mouse_buttons
 import ./views/boards { Announcement, CountBoard, CrowdBoard }
 import ./views/briefing { Briefing }
 import ./views/cockpit { Cockpit, PauseDialog }
 import ./views/gazette { Gazette }
 import ./views/menu { Menu }
 import ./views/purse { Purse }
-import ./views/sky { Sky, scrub_from_anywhere }
+import ./views/sky { Sky }
 import ./views/slip { SlipBoard }
 import ./views/zoom_notice { ZoomNotice }
 import ./zoom
@@ -40,7 +41,7 @@ view Page() {
     data-view={if zoom.closeup is none { "whole" } else { "zoomed" }}
     on.keydown={press_key(event)}
     on.keyup={input.release_key(event.code)}
-    on.pointerdown={scrub_from_anywhere(event)}
+    on.mount={mouse_buttons.listen()}
     on.contextmenu={if game.phase == :flying { event.prevent_default() }}
   >
     <Sky/>

@@ -8,7 +8,7 @@ import ../sound
 import ./briefing { GiveUp }
 import ./goals { Goals }
 import ./menu { HowToFly }
-import ./sky { is_right_button }
+import ./sky { is_mouse }
 import ./tap_button { TapButton }
 
 // This makes the cruising speed one that suits a biplane.
@@ -39,10 +39,11 @@ view Lever(trail: Trail, label: Str, hint: Str) {
     tabindex="-1"
     aria-label={label}
     aria-pressed={game.flight.trail == trail}
-    on.pointerdown={if not is_right_button(event) { input.hold_lever(trail) }}
+    data-trail={trail.name}
+    on.pointerdown={if not is_mouse(event) { input.hold_lever(trail) }}
     on.pointermove={}
-    on.pointerup={input.release_lever(trail)}
-    on.pointercancel={input.release_lever(trail)}
+    on.pointerup={if not is_mouse(event) { input.release_lever(trail) }}
+    on.pointercancel={if not is_mouse(event) { input.release_lever(trail) }}
   >
     <strong>{label}</strong>
     <small class="with-mouse">{hint}</small>

@@ -3,7 +3,6 @@ import browser
 import page { Rect }
 import ../game
 import ../input
-import ../rules/flight { Trail }
 import ../scene/camera { Camera }
 import ../scene/picture { Art, Frame, paint }
 
@@ -14,20 +13,18 @@ pub view Sky() {
   // In a tall window the canvas stops short of the panels, so this hears the mouse under them.
   <div
     id="surround"
-    on.pointerdown={if is_mouse(event) { press_pointer(event) }}
-    on.pointermove={if is_mouse(event) { move_pointer(event) }}
-    on.pointerup={if is_mouse(event) { input.set_mouse_trail(:clear) }}
-    on.pointercancel={if is_mouse(event) { input.set_mouse_trail(:clear) }}
+    data-trail="smoke"
+    on.pointerdown={if is_mouse(event) { steer_toward(event) }}
+    on.pointermove={if is_mouse(event) { steer_toward(event) }}
   ></div>
   <canvas
     id="sky"
     role="img"
     aria-label="The sky over the village"
+    data-trail="smoke"
     on.mount={await animate(element)}
-    on.pointerdown={press_pointer(event)}
-    on.pointermove={move_pointer(event)}
-    on.pointerup={input.set_mouse_trail(:clear)}
-    on.pointercancel={input.set_mouse_trail(:clear)}
+    on.pointerdown={steer_toward(event)}
+    on.pointermove={steer_toward(event)}
     on.contextmenu.prevent={}
   ></canvas>
 
@@ -45,43 +42,13 @@ fn rect_over_sky(selector: Str) -> Rect? {
   Rect { ..rect, x: rect.x - sky.x, y: rect.y - sky.y }
 }
 
-fn is_mouse(event: PointerEvent) -> Bool { not event.touch and not event.pen }
+pub fn is_mouse(event: PointerEvent) -> Bool { not event.touch and not event.pen }
 
 fn steer_toward(event: PointerEvent) {
   if game.is_waiting { return }  // These are the fingers of a pinch.
   camera = measure_camera() else return
   sky = page.rect("#sky") else return
   input.point_at(camera.place_at(event.client_x - sky.x, event.client_y - sky.y))
-}
-
-fn press_pointer(event: PointerEvent) {
-  steer_toward(event)
-  if is_mouse(event) { input.set_mouse_trail(trail_from_buttons(event)) }
-}
-
-// A press that began on a button, such as Sound, leaves no trail if it slips off.
-fn move_pointer(event: PointerEvent) {
-  steer_toward(event)
-  if not is_mouse(event) { return }
-  began_here =
-    ["#sky", "#surround"].any(part => document.element(part).has_pointer_capture(event.id))
-  input.set_mouse_trail(if began_here { trail_from_buttons(event) } else { :clear })
-}
-
-// The right button scrubs even over a panel. The sky takes that pointer, to hear when it's let go.
-pub fn scrub_from_anywhere(event: PointerEvent) {
-  if game.phase != :flying or not is_right_button(event) { return }
-  input.set_mouse_trail(:wash)
-  document.element("canvas#sky").set_pointer_capture(event.id)
-}
-
-pub fn is_right_button(event: PointerEvent) -> Bool { event.button == 2 and not event.pen }
-
-// A second button sends no pointerdown of its own, so this asks which buttons are down now.
-fn trail_from_buttons(event: PointerEvent) -> Trail {
-  mouse = browser.event_of(event.handle)?.as<MouseEvent>() else return :clear
-  (is_left_down, is_right_down) = ((mouse.buttons & 1) != 0, (mouse.buttons & 2) != 0)
-  if is_right_down { :wash } else if is_left_down { :smoke } else { :clear }
 }
 
 fn frame_at(seconds: F64) -> Frame {
