@@ -148,3 +148,28 @@ test "a lone tap, a click and Enter each work Sound and Pause once, in any order
     expect is_on(tab, "Sound") == (done % 2 == 1)
   }
 }
+
+test "a lever is held until the last finger on it is lifted" {
+  set_time_limit(2m)
+  tab = take_off_by_touch(390, 800)
+  for lever in ["Smoke", "Scrub"] {
+    for (first_off, last_off) in [(1, 2), (2, 1)] {
+      touch(tab, lever, 1)
+      touch(tab, lever, 2)
+      tab.finger_up(finger: first_off)
+      wait(250ms)
+      expect is_on(tab, lever)
+      tab.finger_up(finger: last_off)
+      wait(250ms)
+      expect not is_on(tab, lever)
+    }
+  }
+
+  touch(tab, "Smoke", 1)
+  touch(tab, "Scrub", 2)
+  wait(250ms)
+  expect is_on(tab, "Scrub") and not is_on(tab, "Smoke")
+  tab.finger_up(finger: 2)
+  wait(250ms)
+  expect is_on(tab, "Smoke") and not is_on(tab, "Scrub")
+}
