@@ -7,7 +7,8 @@ from support.chromium import GameTest
 
 SMOKE, SCRUB = "[aria-label=Smoke]", "[aria-label=Scrub]"
 
-# What a left press asks for, by where it begins.
+# What a finger and a left press ask for, by where they begin.
+FINGER = {"#clearing": None, ".count": None, SMOKE: "Smoke", SCRUB: "Scrub"}
 LEFT_PRESS = {"#clearing": "Smoke", ".count": "Smoke", SMOKE: "Smoke", SCRUB: "Scrub",
               "[aria-label=Sound]": None}
 KEYS = {"Space": "Smoke", "KeyX": "Scrub"}
@@ -37,6 +38,19 @@ class Holding(GameTest):
         key = self.draw.choice(list(KEYS))
         return self.toggle(key, KEYS[key], self.key_down, self.key_up)
 
+    def work_finger(self):
+        part = self.draw.choice([*FINGER, SMOKE])
+        place = self.middle_of(part)
+        return self.toggle(self.draw.randrange(4), FINGER[part],
+                           lambda finger: self.touch(finger, place), self.lift)
+
+    def slide_finger(self):
+        if not self.fingers:
+            return self.work_finger()
+        finger, part = self.draw.choice(list(self.fingers)), self.draw.choice(list(FINGER))
+        self.slide({finger: self.middle_of(part)})
+        return f"slide {finger} to {part}"
+
     def try_steps(self, size, steps, is_phone=False):
         self.open_game()
         self.browser.resize(*size, is_phone)
@@ -53,6 +67,22 @@ class Holding(GameTest):
         for size in [(1280, 800), (600, 800)]:
             with self.subTest(size=size):
                 self.try_steps(size, [self.move_mouse, self.work_key] + [self.work_button] * 3)
+
+    def test_the_plane_does_just_what_the_fingers_and_all_the_rest_ask(self):
+        steps = [self.move_mouse, self.work_key, self.work_button, self.slide_finger]
+        for size in [(390, 800), (800, 390)]:
+            with self.subTest(size=size):
+                self.try_steps(size, steps + [self.work_finger] * 6, is_phone=True)
+
+    def test_the_levers_answer_while_a_finger_slides_about_on_a_board(self):
+        self.open_game((390, 800))
+        self.choose("Take off")
+        self.touch(1, self.middle_of(".count"))
+        self.slide({1: self.middle_of(".crowd")})
+        self.touch(2, self.middle_of(SMOKE))
+        self.fly(0.25, expect_levers=["Smoke"])
+        self.slide({1: self.middle_of(".count")})
+        self.fly(0.25, expect_levers=["Smoke"])
 
 
 unittest.main()
