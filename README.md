@@ -18,6 +18,8 @@ It's written in Stet, whose pages are experimental. It has only been tried in Ch
 
 The mouse steers and lays smoke over the boards too, in any shape of window. A left press that begins on a lever, Sound or Pause only works that button. The right button scrubs and steers wherever it's pressed, even if the left is down.
 
+**The plane smokes or scrubs just while you hold something that asks for it,** in whatever order you press and let go, and Scrub wins over Smoke. A lever is held until the last finger on it is lifted. A pause lets go of everything, so a finger has to press its lever again.
+
 Sound and Pause each answer a tap once, whatever other fingers are doing. A tap is a finger that comes down on the button and is lifted there.
 
 Write over the dots, and scrub the crosses. A climb costs speed and a long one stalls, so dive first. Escape pauses, and so does leaving the tab. After the last box, L lands. At the edge of the airspace, the plane turns back by itself. While it's off the screen or behind a panel, a marker points to it.
@@ -92,7 +94,7 @@ Smoke and letter are on each other in full within 18, and that credit falls even
 
 These hold for every election and every way of flying. The claims are in site/src/rules and site/src/logbook.stet. Three gaps apply to them all:
 
-- The proofs are about the game's rules, and not the page. The keys, the mouse, touch, pausing and all that's shown are only tested. "Smoke is held" means that the page has told the rules so.
+- The proofs are about the game's rules, and not the page. The keys, the mouse, touch, pausing, the wait for a zoom and all that's shown are only tested. "Smoke is held" means that the page has told the rules so.
 - How a match is worked out is only tested, and so are the letters' shapes and the measuring of distance. **A match of 40% doesn't mean that a person would see the letter.** A scribble can reach it, and is then paid and can win True result.
 - The proofs say nothing of a flight that hangs, or that's stopped by a run-time check on an index or a sum. That none does is only tested.
 
@@ -148,6 +150,7 @@ These hold for every election and every way of flying. The claims are in site/sr
 - The announcements, the paper's report, and remembering the rosettes. Their goals, the pay and how to land are a tap away on the same fifteen screens.
 - With reduced motion, the menu and the last screen hold still, and the last keeps no scrubbed smoke.
 - The page: its keys, held or pressed, both mouse buttons and touch, pausing, the plane's marker, and what the boards and the canvas show. The mouse is tried over each panel and button, in wide and tall windows. A page test can hold only the left button, so test/right_button.py drives Chromium for the right one.
+- Smoke and Scrub follow what's held, while fingers, three mouse buttons and keys go down and up at random (test/holding.py).
 - Taps on Sound and Pause, while two other fingers come, slide and go at random.
 - The wait for a zoom, on each way into a flight, and pinching out again (test/zoom.py).
 - The whole picture comes back after Chromium's graphics restart, on the menu, in flight and on the last screen, and new smoke shows (test/graphics_restart.py).
@@ -156,7 +159,7 @@ No test covers how the sound sounds.
 
 ## The code
 
-In site/src, rules/ has the game, with no vars or views. scene/ paints the canvas, views/ has the markup, and game.stet, input.stet and zoom.stet have the state.
+In site/src, rules/ has the game, with no vars or views. scene/ paints the canvas, views/ has the markup, and game.stet, input.stet, mouse_buttons.stet and zoom.stet have the state. The scripts in test/ share test/support, which drives Chromium.
 
 The page uses Stet's look, icons, dialog and popover. It leaves out these parts:
 

@@ -55,6 +55,9 @@ main :is(small, kbd) { font-size: 0.85em }
 .at-flying button { pointer-events: auto; touch-action: none }
 .at-flying :is(#sky, #surround) { cursor: crosshair }
 
+/* If the browser took a finger on a board for a scroll, the levers would hear no other. */
+.at-flying #surround { touch-action: pinch-zoom }
+
 /* A zoom may leave any part of the page in view, so a pinch has to work on all of it. */
 [data-view="zoomed"], [data-view="zoomed"] * { touch-action: auto !important }
 

@@ -16,7 +16,9 @@ pub table command_for(code: Str) -> Command? {
 }
 
 var held_keys = Set<Text>()
-var held_levers = Set<Trail>()
+
+// The lever that each finger or pen is holding, by the pointer's id.
+var held_levers = Map<Int, Trail>()
 var mouse_trail = Trail.clear
 var wants_roll = false
 
@@ -42,8 +44,8 @@ pub fn asks_to_land(event: KeyEvent) -> Bool {
 }
 
 pub fn release_key(code: Str) { @held_keys.swap_remove(code) }
-pub fn hold_lever(trail: Trail) { @held_levers.add(trail) }
-pub fn release_lever(trail: Trail) { @held_levers.swap_remove(trail) }
+pub fn hold_lever(pointer: Int, trail: Trail) { @held_levers[pointer] = trail }
+pub fn release_lever(pointer: Int) { _ = @held_levers.swap_remove(pointer) }
 pub fn set_mouse_trail(trail: Trail) { @mouse_trail = trail }
 
 pub fn point_at(place: Vector) {
@@ -52,7 +54,7 @@ pub fn point_at(place: Vector) {
 
 pub fn let_go() {
   @held_keys = Set<Text>()
-  @held_levers = Set<Trail>()
+  @held_levers = Map<Int, Trail>()
   @mouse_trail = :clear
   @wants_roll = false
   @target = none
@@ -74,9 +76,10 @@ fn pull_from_keys() -> F64 {
 }
 
 fn chosen_trail() -> Trail {
-  if is_held(:wash) or @held_levers.has(:wash) or @mouse_trail == :wash { return :wash }
-  if is_held(:smoke) or @held_levers.has(:smoke) or @mouse_trail == :smoke { return :smoke }
+  if is_held(:wash) or is_lever_held(:wash) or @mouse_trail == :wash { return :wash }
+  if is_held(:smoke) or is_lever_held(:smoke) or @mouse_trail == :smoke { return :smoke }
   :clear
 }
 
 fn is_held(command: Command) -> Bool { @held_keys.any(code => command_for(code) == command) }
+fn is_lever_held(trail: Trail) -> Bool { @held_levers.any((_, lever) => lever == trail) }

@@ -40,10 +40,10 @@ view Lever(trail: Trail, label: Str, hint: Str) {
     aria-label={label}
     aria-pressed={game.flight.trail == trail}
     data-trail={trail.name}
-    on.pointerdown={if not is_mouse(event) { input.hold_lever(trail) }}
+    on.pointerdown={if not is_mouse(event) { input.hold_lever(event.id, trail) }}
     on.pointermove={}
-    on.pointerup={if not is_mouse(event) { input.release_lever(trail) }}
-    on.pointercancel={if not is_mouse(event) { input.release_lever(trail) }}
+    on.pointerup={input.release_lever(event.id)}
+    on.pointercancel={input.release_lever(event.id)}
   >
     <strong>{label}</strong>
     <small class="with-mouse">{hint}</small>
