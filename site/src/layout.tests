@@ -119,3 +119,15 @@ test "in a narrow window, the boards' headings keep to one line, clear of the fi
     }
   }
 }
+
+test "Sound and Pause are big enough to hit" {
+  set_time_limit(2m)
+  tab = take_off()
+  for (width, height) in [(1280, 800), (390, 800)] {
+    tab.resize(width, height)
+    for label in ["Sound", "Pause"] {
+      button = tab.bounding_box(label)
+      expect button.width >= 30.0 and button.height >= 30.0
+    }
+  }
+}
