@@ -18,13 +18,13 @@ It's written in Stet, whose pages are experimental. It has only been tried in Ch
 
 The mouse steers and lays smoke over the boards too, in any shape of window. A left press that begins on a lever, Sound or Pause only works that button. The right button scrubs and steers wherever it's pressed, even if the left is down.
 
-**The plane smokes or scrubs just while you hold something that asks for it,** in whatever order you press and let go, and Scrub wins over Smoke. A lever is held until the last finger on it is lifted. A pause lets go of everything, so a finger has to press its lever again.
+**The plane smokes or scrubs just while you hold something that asks for it,** in whatever order you press and let go, and Scrub wins over Smoke. A lever is held until the last finger on it is lifted. After a pause, a finger has to press its lever again.
 
 Sound and Pause each answer a tap once, whatever other fingers are doing. A tap is a finger that comes down on the button and is lifted there.
 
 Write over the dots, and scrub the crosses. A climb costs speed and a long one stalls, so dive first. Escape pauses, and so does leaving the tab. After the last box, L lands. At the edge of the airspace, the plane turns back by itself. While it's off the screen or behind a panel, a marker points to it.
 
-**No flying time passes while the page is zoomed in** by a pinch, wherever that was made. The flight waits, with its clock stopped and its engine silent, and says to pinch out. It goes on as soon as the whole page is in view. On any screen that's zoomed in, a pinch works everywhere, even on the sky and the levers, where two fingers otherwise never zoom.
+**No flying time passes while the page is zoomed in** by a pinch, wherever that was made. The flight waits, with its clock stopped and its engine silent, and says to pinch out. It goes on as soon as the whole page is in view. On any screen that's zoomed in, a pinch works everywhere, even on the sky and the levers, where two fingers otherwise don't zoom.
 
 Smoke stays only in the **writing area**, which is the same on every screen. Where a letter is 440 tall, it goes 360 to each side of the guide's middle, and 300 above and below. Smoke that's laid outside it, or blown out of it, thins away as scrubbed smoke does, and isn't read. The area has a faint outline during a flight. Then and on the last screen it's all in view, clear of the boards, levers, fee, announcement and paper. To make room, a wide window shrinks the scene if it has to, and a short upright phone slides it down and keeps the guide's size. If the browser's graphics restart, the smoke comes back with the rest of the scene.
 
@@ -86,7 +86,7 @@ Smoke and letter are on each other in full within 18, and that credit falls even
 
 **The crowd looks past dabs, up to a twentieth of the smoke.** A run is puffs that were laid one after another, each within 25 of the one before, and a dab is a run of at most 14. A longer run is a stroke. To be looked past, a dab or a clump of them has to be more than 62 from the rest of the smoke, where a letter is 440 tall and puffs are laid 7 apart. The letters are matched without the dabs, and then each loses one point. If there are too many dabs, the outermost are left out first. The rest, and any nearer ones, are matched like other smoke. A scrap of the letter itself is a dab too, if it has been cut off that far.
 
-**A near speck can cost more than ten points.** Puffs that start within 25 of the end of the latest stroke are part of that stroke, so a tap of Smoke just after one isn't looked past. Four such puffs have taken 35 points off a letter, and at worst they take over 40 and change it, as from N to K. Very rarely, a near speck that's no part of a stroke changes the letter too, as when a rough F at 91% was read as P.
+**A near speck can cost more than ten points.** Puffs that start within 25 of the end of the latest stroke are part of that stroke, so a tap of Smoke just after one isn't looked past. Four such puffs have taken 35 points off a letter, and now and then they take 40 or more and change it, as from N to K. Very rarely, a near speck that's no part of a stroke changes the letter too, as when a rough F at 91% was read as P.
 
 **A stray stroke can mislead the crowd,** since it stretches the box that the smoke is fitted by, and scrubbing it is the game. On rough letters that are off the guide, a stray line of 15 puffs (0.7 s of smoke) does so about one time in three. Running on past the end of a stroke by 10 puffs does so one time in twenty.
 
