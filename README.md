@@ -20,7 +20,7 @@ The mouse steers and lays smoke over the boards too, in any shape of window. A l
 
 **The plane smokes or scrubs just while you hold something that asks for it,** in whatever order you press and let go, and Scrub wins over Smoke. A lever is held until the last finger on it is lifted. After a pause, a finger has to press its lever again.
 
-Sound and Pause each answer a tap once, whatever other fingers are doing. A tap is a finger that comes down on the button and is lifted there.
+Sound and Pause each answer a tap once, whatever other fingers are doing. A tap is a finger that comes down on the button and is lifted there. The pause's own buttons need a lone finger. On an upright phone, a lever may not answer while two other fingers pinch the boards.
 
 Write over the dots, and scrub the crosses. A climb costs speed and a long one stalls, so dive first. Escape pauses, and so does leaving the tab. After the last box, L lands. At the edge of the airspace, the plane turns back by itself. While it's off the screen or behind a panel, a marker points to it.
 
