@@ -1,5 +1,5 @@
 import test_tabs { BrowserTab, css, wait }
-import ./browsing { is_on, is_smoky, numbers, open_game, point_to, take_off }
+import ./page_tests/browsing { is_on, is_smoky, numbers, open_game, point_to, take_off }
 
 with test_tabs
 

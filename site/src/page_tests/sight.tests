@@ -2,8 +2,8 @@
 import page { Rect }
 import test_tabs { BoundingBox, BrowserTab, css, open_blank_tab, wait }
 import ./browsing { camera_of, is_within, numbers, screens, take_off }
-import ./rules/vector { Vector }
-import ./rules/writing_area { area_reach }
+import ../rules/vector { Vector }
+import ../rules/writing_area { area_reach }
 
 with test_tabs
 

@@ -1,7 +1,7 @@
 // Steps and questions that the page tests share.
 import page { Rect }
 import test_tabs { BoundingBox, BrowserTab, css, open_tab, wait }
-import ./scene/camera { Camera }
+import ../scene/camera { Camera }
 
 pub const screens = [
   (390, 800), (800, 390), (1024, 768), (1280, 800), (320, 568), (360, 600), (390, 664),

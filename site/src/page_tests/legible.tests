@@ -1,8 +1,8 @@
 // All of a tour can be read, and worked by touch, in every window that the game is meant for.
 import test_tabs { BoundingBox, BrowserTab, css, open_blank_tab, wait }
 import ./browsing { camera_of, is_within, lay_a_straight_line, screens }
-import ./rules/vector { Vector }
-import ./rules/writing_area { area_reach }
+import ../rules/vector { Vector }
+import ../rules/writing_area { area_reach }
 
 with test_tabs
 

@@ -1,7 +1,7 @@
 // The mouse flies the plane from anywhere in the window, but for the buttons.
 import test_tabs { BrowserTab, css, wait }
 import ./browsing { camera_of, is_on, numbers, take_off }
-import ./rules/plane { Plane }
+import ../rules/plane { Plane }
 
 with test_tabs
 
