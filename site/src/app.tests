@@ -1,5 +1,6 @@
 import test_tabs { BrowserTab, css, wait }
-import ./page_tests/browsing { is_on, is_smoky, numbers, open_game, point_to, take_off }
+import ./page_tests/browsing { is_on, is_smoky, numbers, point_to }
+import ./page_tests/support/setup { open_game, reload, small_phone, take_off }
 
 with test_tabs
 
@@ -152,8 +153,7 @@ test "a pause holds when Space, which was down for smoke, is let go" {
 
 test "a key that's held down does just what one press of it does" {
   set_time_limit(3m)
-  tab = open_game()
-  tab.resize(320, 568)  // A small sky is quicker to paint.
+  tab = open_game(screen: small_phone)
   for (button, key, screen) in [
     ("Pause", "escape", "paused"),
     ("Pause", "enter", "paused"),
@@ -184,7 +184,7 @@ test "sound that's turned off stays off after a reload" {
   tab = take_off()
   expect is_on(tab, "Sound")
   tab.click("Sound")
-  tab.reload()
+  reload(tab)
   tab.click("Take off")
   expect not is_on(tab, "Sound")
 }

@@ -1,5 +1,6 @@
 import test_tabs { BrowserTab, css, wait }
-import ./browsing { is_smoky, numbers, on_screen, open_game, take_off }
+import ./browsing { is_smoky, numbers, on_screen }
+import ./support/setup { Election, choose_flight, open_game, small_phone, take_off }
 
 with test_tabs
 
@@ -24,7 +25,7 @@ test "the tally is the sum of the boxes shown so far, and its leader is the one 
 test "the last box arrives with the time that the menu stated" {
   set_time_limit(5m)
   tab = open_game()
-  tab.click(css(".village strong", text: "Bluster Head"))
+  choose_flight(tab, "Bluster Head")
   expect tab.is_visible("The last box arrives with 20 seconds of flying left.")
   tab.click("Take off")
   wait(59500ms)
@@ -36,8 +37,7 @@ test "the last box arrives with the time that the menu stated" {
 
 test "the clock keeps the same time on a fast screen" {
   set_time_limit(2m)
-  tab = take_off()
-  tab.resize(320, 568)  // A small sky is quicker to paint.
+  tab = take_off(screen: small_phone)
   tab.set_frame_rate(each(50, 144))
   wait(1700ms)
   expect tab.texts(css("#clock")) == ["89 s"]
@@ -63,13 +63,12 @@ test "a pause stops the clock, and starting again resets it and clears the sky" 
 
 test "at exactly 40%, the board says that the crowd reads the letter, rightly or not" {
   set_time_limit(2m)
-  (restarts, verdict) = each((0, "The crowd reads H. Right!"), (1, "The crowd reads H, not N."))
-  tab = take_off(village: "Bluster Head")
-  for _ in 0..restarts {
-    tab.click("Pause")
-    tab.click("Start again")
-  }
+  (election, verdict) = each(
+    (Election.usual, "The crowd reads H. Right!"),
+    (Election.owl_starts, "The crowd reads H, not N."),
+  )
 
+  tab = take_off(village: "Bluster Head", election: election)
   tab.key_down("space")
   wait(6s)
   tab.key_up("space")

@@ -1,26 +1,12 @@
 // Steps and questions that the page tests share.
 import page { Rect }
-import test_tabs { BoundingBox, BrowserTab, css, open_tab, wait }
+import test_tabs { BoundingBox, BrowserTab, css, wait }
 import ../scene/camera { Camera }
 
 pub const screens = [
   (390, 800), (800, 390), (1024, 768), (1280, 800), (320, 568), (360, 600), (390, 664),
   (568, 320), (667, 280), (768, 1024), (700, 700), (800, 790), (1920, 1080), (280, 568), (280, 915),
 ]
-
-// Every frame has to be painted, so tests fly at the lowest rate that keeps true time.
-pub fn open_game() -> BrowserTab {
-  tab = open_tab("/")
-  tab.set_frame_rate(4)
-  tab
-}
-
-pub fn take_off(village: Str = "Little Puddle") -> BrowserTab {
-  tab = open_game()
-  tab.click(css(".village strong", text: village))
-  tab.click("Take off")
-  tab
-}
 
 // No steering, and Smoke held for the first six seconds.
 pub fn lay_a_straight_line(tab: BrowserTab) {

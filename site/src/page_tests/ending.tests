@@ -1,5 +1,8 @@
 import test_tabs { BrowserTab, becomes_true, css, wait }
-import ./browsing { numbers, open_game, take_off, write_an_o }
+import ./browsing { numbers, write_an_o }
+import ./support/setup {
+  Election, choose_flight, fast_forward, open_game, reload, small_phone, take_off,
+}
 
 with test_tabs
 
@@ -38,24 +41,19 @@ test "with no smoke, nobody is cheered" {
   expect tab.is_visible("Take off")
 }
 
-// Each click on a village draws another election, and they come in the same order on every run.
-fn write_a_straight_line(elections_skipped: Int) -> BrowserTab {
-  tab = open_game()
-  for _ in 0..=elections_skipped { tab.click(css(".village strong", text: "Little Puddle")) }
-  tab.click("Take off")
+fn end_on_a_guess(election: Election) -> BrowserTab {
+  tab = take_off(election: election)
   tab.key_down("space")
   wait(6s)
   tab.key_up("space")
-  tab.resize(320, 568)  // A small sky is quicker to paint.
-  wait(85s)
-  tab.resize(1280, 800)
+  fast_forward(tab, 85s)
   expect numbers(tab, ".percent") == [6, 6, 9, 3]
   tab
 }
 
 test "a lucky guess is cheered, but earns no rosette and no next village" {
   set_time_limit(5m)
-  tab = write_a_straight_line(12)
+  tab = end_on_a_guess(:goose_wins)
   expect tab.texts(css(".ahead .name")) == ["Goose"]
   expect tab.texts(css("h1, #reading")) == ["Lucky guess for Goose", "The crowd guesses G."]
   expect tab.has_text(css("#story"), "Its match was 9%, and 40% was needed.")
@@ -70,7 +68,7 @@ test "a lucky guess is cheered, but earns no rosette and no next village" {
 
 test "a wrong guess is still a mistake" {
   set_time_limit(5m)
-  tab = write_a_straight_line(13)
+  tab = end_on_a_guess(:cow_wins)
   expect tab.texts(css("h1, #reading"))
     == ["Goose cheered by mistake", "The crowd guesses G, not C."]
 }
@@ -91,11 +89,10 @@ test "an O written by mouse after the last box wins two rosettes, which outlast 
 
   tab.click("Next village")
   expect tab.texts(css("[aria-pressed=true] strong")) == ["Upper Bramble"]
-  tab.reload()
+  reload(tab)
   expect tab.count(css(".village:first-child .earned")) == 2 and tab.count(css(".earned")) == 2
 
   // A worse flight doesn't take them away.
-  tab.set_frame_rate(4)
   tab.click("Take off")
   wait(91s)
   expect tab.count(css(".earned")) == 0
@@ -104,10 +101,9 @@ test "an O written by mouse after the last box wins two rosettes, which outlast 
 }
 
 fn take_off_with_reduced_motion() -> BrowserTab {
-  tab = open_game()
-  tab.resize(320, 568)  // A small sky is quicker to paint.
+  tab = open_game(screen: small_phone)
   tab.set_reduced_motion(true)
-  tab.click(css(".village strong", text: "Bluster Head"))
+  choose_flight(tab, "Bluster Head")
   tab.click("Take off")
   tab
 }

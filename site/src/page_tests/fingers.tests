@@ -1,22 +1,12 @@
 // The controls of a flight, with several fingers on the screen at once.
 import random { Rng }
-import test_tabs { BrowserTab, css, open_blank_tab, wait }
+import test_tabs { BrowserTab, css, wait }
 import ./browsing { is_on }
+import ./support/setup { take_off, upright_phone }
 
 with test_tabs
 
-const phones = [(390, 800), (568, 320)]
-
-fn take_off_by_touch(width: Int, height: Int) -> BrowserTab {
-  tab = open_blank_tab()
-  tab.add_touch_screen()
-  tab.resize(width, height)
-  tab.visit("/")
-  tab.set_frame_rate(4)
-  tab.tap("Take off")
-  wait(250ms)  // The page's first frame only starts its clock.
-  tab
-}
+const phones = [upright_phone, (568, 320)]
 
 // These go by the place in the window, since a board lets a finger through to what's under it.
 fn middle_of(tab: BrowserTab, part: Str) -> (F64, F64) {
@@ -41,8 +31,8 @@ fn tap_with(tab: BrowserTab, part: Str, finger: Int) {
 
 test "Sound and Pause answer a second finger, and lifting the first presses nothing" {
   set_time_limit(2m)
-  ((width, height), held) = (each(phones), each(css("#clearing"), "Smoke"))
-  tab = take_off_by_touch(width, height)
+  (tab, held) = (take_off(screen: each(phones), has_touch: true), each(css("#clearing"), "Smoke"))
+  wait(250ms)  // The page's first frame only starts its clock.
   touch(tab, held, 1)
   wait(1s)
   tap_with(tab, "Sound", 2)
@@ -80,9 +70,9 @@ fn fidget(tab: BrowserTab, edit down: Set<Int>, edit rng: Rng) {
 
 test "whatever other fingers do, Sound and Pause answer each tap once, and nothing else" {
   set_time_limit(5m)
-  (width, height) = each(phones)
-  tab = take_off_by_touch(width, height)
-  var rng = random.new(width), down = Set<Int>(), has_sound = true
+  screen = each(phones)
+  tab = take_off(screen: screen, has_touch: true)
+  var rng = random.new(screen.0), down = Set<Int>(), has_sound = true
   for _ in 0..30 {
     button = if rng.chance(0.5) { "Sound" } else { "Pause" }
     for _ in 0..rng.below(4) { fidget(tab, edit down, edit rng) }
@@ -102,7 +92,7 @@ test "whatever other fingers do, Sound and Pause answer each tap once, and nothi
 
 test "Sound and Pause answer a tap while the browser has taken other fingers for a pinch" {
   set_time_limit(2m)
-  tab = take_off_by_touch(390, 800)
+  tab = take_off(screen: upright_phone, has_touch: true)
   tab.finger_down(css("main"), 20.0, 60.0, finger: 1)
   tab.finger_down(css("main"), 370.0, 60.0, finger: 2)
   tab.finger_move(css("main"), 200.0, 60.0, finger: 2)
@@ -114,8 +104,7 @@ test "Sound and Pause answer a tap while the browser has taken other fingers for
 
 test "it's no tap if a finger slides onto Sound or Pause, or off it, or is interrupted" {
   set_time_limit(2m)
-  ((width, height), button) = (each(phones), each("Sound", "Pause"))
-  tab = take_off_by_touch(width, height)
+  (tab, button) = (take_off(screen: each(phones), has_touch: true), each("Sound", "Pause"))
   for (start, end) in [(css("#clearing"), button), (button, css("#clearing"))] {
     touch(tab, start, 1)
     slide_to(tab, end, 1)
@@ -130,8 +119,7 @@ test "it's no tap if a finger slides onto Sound or Pause, or off it, or is inter
 
 test "a lone tap, a click and Enter each work Sound and Pause once, in any order" {
   set_time_limit(2m)
-  (width, height) = each(phones)
-  tab = take_off_by_touch(width, height)
+  tab = take_off(screen: each(phones), has_touch: true)
   for done, way in ["tap", "click", "enter", "tap", "enter", "click", "tap"] {
     for button in ["Sound", "Pause"] {
       match way {
@@ -151,7 +139,8 @@ test "a lone tap, a click and Enter each work Sound and Pause once, in any order
 
 test "a lever is held until the last finger on it is lifted" {
   set_time_limit(2m)
-  tab = take_off_by_touch(390, 800)
+  tab = take_off(screen: upright_phone, has_touch: true)
+  wait(250ms)  // The page's first frame only starts its clock.
   for lever in ["Smoke", "Scrub"] {
     for (first_off, last_off) in [(1, 2), (2, 1)] {
       touch(tab, lever, 1)

@@ -1,6 +1,7 @@
 // The pilot can always find out what the rosettes ask for, what's paid, and what landing costs.
-import test_tabs { BoundingBox, BrowserTab, css, open_blank_tab, wait }
-import ./browsing { is_within, screens, take_off }
+import test_tabs { BoundingBox, BrowserTab, css, wait }
+import ./browsing { is_within, screens }
+import ./support/setup { fast_forward, open_game, take_off, upright_phone }
 
 with test_tabs
 
@@ -16,12 +17,7 @@ const goals: List<Text> = [
 
 test "on a phone, a finger can bring up the goals on the last screen" {
   set_time_limit(5m)
-  tab = open_blank_tab()
-  tab.add_touch_screen()
-  tab.resize(390, 800)
-  tab.visit("/")
-  tab.set_frame_rate(4)
-  tab.tap("Take off")
+  tab = take_off(screen: upright_phone, has_touch: true)
   wait(91s)
   tab.tap("Goals")
   expect tab.texts(css("dt"))
@@ -46,10 +42,7 @@ fn expect_goals_within_reach(tab: BrowserTab) {
 
 test "on every screen, the goals are a tap away on the menu, in a pause and at the end" {
   set_time_limit(10m)
-  tab = open_blank_tab()
-  tab.add_touch_screen()
-  tab.visit("/")
-  tab.set_frame_rate(4)
+  tab = open_game(has_touch: true)
   expect_goals_within_reach(tab)
 
   tab.tap("Take off")
@@ -57,8 +50,7 @@ test "on every screen, the goals are a tap away on the menu, in a pause and at t
   expect_goals_within_reach(tab)
 
   tab.tap("Fly on")
-  tab.resize(320, 568)  // A small sky is quicker to paint.
-  wait(91s)
+  fast_forward(tab, 91s)
   expect tab.is_visible("Fly again")
   expect_goals_within_reach(tab)
 }

@@ -1,6 +1,9 @@
 // Landing early, as the page shows it.
 import test_tabs { BrowserTab, css, wait }
-import ./browsing { is_smoky, lay_a_straight_line, numbers, open_game, take_off, write_an_o }
+import ./browsing { is_smoky, lay_a_straight_line, numbers, write_an_o }
+import ./support/setup {
+  desktop, fast_forward, open_game, reload, resize, small_phone, start_tour, take_off,
+}
 
 with test_tabs
 
@@ -15,7 +18,7 @@ test "Land now brings the usual last screen and a best fee, and the next flight 
   tab = take_off()
   wait(40s)
   write_an_o(tab)
-  tab.resize(320, 568)  // A small sky is quicker to paint.
+  resize(tab, small_phone)
   var matches = List<Int>()
   for _ in 61..=64 {
     wait(1s)
@@ -23,7 +26,7 @@ test "Land now brings the usual last screen and a best fee, and the next flight 
   }
 
   wait(500ms)
-  tab.resize(1280, 800)
+  resize(tab, desktop)
   land_from_the_pause(tab, "26 s")
   expect matches.map(percent => percent / 10) == [8, 8, 8, 8] and numbers(tab, ".percent")[1] == 81
   expect tab.texts(css("h1, #landing, #paid"))
@@ -36,19 +39,16 @@ test "Land now brings the usual last screen and a best fee, and the next flight 
   wait(5s)
   expect tab.color_at(css("#sky"), 898.0, 597.0).g == 0xcf  // This is Owl's balloon.
 
-  tab.resize(320, 568)
   tab.click("Fly again")
-  wait(91s)
-  tab.resize(1280, 800)
+  fast_forward(tab, 91s)
   expect tab.texts(css("#landing, #paid, #clock")) == ["Fee 0 coins", "0 s"]
-  tab.reload()
+  reload(tab)
   expect tab.texts(css(".best-fee")) == ["Best fee 244"] and tab.count(css(".earned")) == 2
 }
 
 test "Land now waits for the last box, and the pause says so" {
   set_time_limit(5m)
-  tab = take_off()
-  tab.resize(320, 568)  // A small sky is quicker to paint.
+  tab = take_off(screen: small_phone)
   wait(59500ms)
   for (opened, is_refused) in [("4 of 5 boxes", true), ("5 of 5 boxes", false)] {
     tab.click("Pause")
@@ -59,15 +59,12 @@ test "Land now waits for the last box, and the pause says so" {
   }
 }
 
-// With one election skipped, Owl leads at first in Little Puddle, and Hen in Bluster Head.
 test "each landed flight of a tour counts toward it, and toward its village's best" {
   set_time_limit(10m)
-  tab = open_game()
-  tab.click(css(".village strong", text: "Upper Bramble"))
-  tab.click("County tour")
+  tab = start_tour()
   tab.click("Take off")
   write_an_o(tab)
-  tab.resize(320, 568)  // A small sky is quicker to paint.
+  resize(tab, small_phone)
   wait(58500ms)
   land_from_the_pause(tab, "12 s")
   expect tab.texts(css("#landing, .takings"))
@@ -96,15 +93,14 @@ test "each landed flight of a tour counts toward it, and toward its village's be
     "Rank Puddle Jumper",
   ]
 
-  tab.reload()
+  reload(tab)
   expect tab.texts(css(".best-fee, #best-tour"))
     == ["Best fee 84", "Best fee 56", "Best tour 140, Puddle Jumper"]
 }
 
-// Hen leads the first election in Bluster Head, where a straight line earns 56.
+// With Hen ahead, a straight line earns 56.
 fn fly_a_line_until_ten_seconds_are_left() -> BrowserTab {
-  tab = take_off(village: "Bluster Head")
-  tab.resize(320, 568)  // A small sky is quicker to paint.
+  tab = take_off(village: "Bluster Head", screen: small_phone)
   lay_a_straight_line(tab)
   wait(64500ms)
   expect tab.texts(css("#clock")) == ["10 s"]
@@ -113,7 +109,7 @@ fn fly_a_line_until_ten_seconds_are_left() -> BrowserTab {
 
 // The paper's figures, the matches, and the smoke's color all along the line that was laid.
 fn outcome(tab: BrowserTab) -> (List<Text>, List<Int>, List<Bool>) {
-  tab.resize(1280, 800)
+  resize(tab, desktop)
   wait(250ms)
   smoke = List.filled_by(72, step => is_smoky(tab, F64(step - 36) * 10.0, -160.0))
   (tab.texts(css("#landing, #paid, #clock")), numbers(tab, ".percent"), smoke)
@@ -127,7 +123,7 @@ test "a minute after L, all is as it was, whatever has been held or pressed" {
   expect as_left.0 == ["Landed with 10 seconds to spare", "Fee 56 coins New best", "10 s"]
   expect as_left.2.has(true) and as_left.2.has(false) and tab.count(css(".earned")) == 0
 
-  tab.resize(320, 568)
+  resize(tab, small_phone)
   for key in ["space", "x", "l"] {
     tab.key_down(key)
     wait(20s)
@@ -152,8 +148,7 @@ test "L lands in a pause too, or with Goals open or Shift held, but not with Ctr
 
 test "L does nothing before the last box, paused or not, even if it's held until that comes" {
   set_time_limit(5m)
-  tab = take_off()
-  tab.resize(320, 568)  // A small sky is quicker to paint.
+  tab = take_off(screen: small_phone)
   wait(59500ms)
   tab.click("Pause")
   tab.press("l")
@@ -176,8 +171,7 @@ fn sky_colors(tab: BrowserTab) -> List<Int> {
 
 test "L does nothing on the menu or in a briefing, even once the display has had its last box" {
   set_time_limit(10m)
-  (tab, is_tour) = (open_game(), each(false, true))
-  tab.resize(320, 568)  // A small sky is quicker to paint.
+  (tab, is_tour) = (open_game(screen: small_phone), each(false, true))
   if is_tour { tab.click("County tour") }
   before = tab.screen()
   wait(55s)

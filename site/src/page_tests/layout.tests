@@ -1,11 +1,11 @@
-import test_tabs { BoundingBox, BrowserTab, css, open_blank_tab, wait }
-import ./browsing { is_within, open_game, take_off }
+import test_tabs { BoundingBox, BrowserTab, css, wait }
+import ./browsing { is_within }
+import ./support/setup { fast_forward, open_game, take_off }
 
 with test_tabs
 
 test "on a small phone, neither the boards nor the levers cover the sky" {
-  tab = take_off()
-  tab.resize(360, 600)
+  tab = take_off(screen: (360, 600))
   wait(250ms)
   sky = tab.bounding_box(css("#sky"))
   expect sky.width == 360.0 and sky.height > 320.0
@@ -15,16 +15,14 @@ test "on a small phone, neither the boards nor the levers cover the sky" {
 }
 
 test "on a phone that's on its side, Take off shows without scrolling" {
-  tab = open_game()
-  tab.resize(844, 360)
+  tab = open_game(screen: (844, 360))
   button = tab.bounding_box("Take off")
   expect button.y + button.height < 340.0
 }
 
 test "on a phone that's on its side, the last screen shows all four matches" {
   set_time_limit(5m)
-  tab = take_off(village: "Bluster Head")
-  tab.resize(844, 340)
+  tab = take_off(village: "Bluster Head", screen: (844, 340))
   wait(81s)
   expect tab.is_visible("Fly again")
   matches = tab.bounding_boxes(css(".percent"))
@@ -53,18 +51,13 @@ test "with reduced motion, the menu holds still but a flight goes on" {
 }
 
 test "on a touch screen that's on its side, the levers sit side by side" {
-  tab = open_blank_tab()
-  tab.add_touch_screen()
-  tab.resize(844, 360)
-  tab.visit("/")
-  tab.click("Take off")
+  tab = take_off(screen: (844, 360), has_touch: true)
   (smoke, scrub) = (tab.bounding_box("Smoke"), tab.bounding_box("Scrub"))
   expect smoke.y == scrub.y and smoke.height >= 44.0 and smoke.y + smoke.height < 360.0
 }
 
 test "at 280 by 915, both levers, the airspeed, Sound and Pause are wholly on the screen" {
-  tab = take_off()
-  tab.resize(280, 915)
+  tab = take_off(screen: (280, 915))
   screen = BoundingBox { x: 0.0, y: 0.0, width: 280.0, height: 915.0 }
   for part in ["Smoke", "Scrub", css(".airspeed"), "Sound", "Pause"] {
     expect is_within(tab.bounding_box(part), screen)
@@ -89,10 +82,7 @@ fn expect_in_view_when_upright(tab: BrowserTab, controls: Str, control_count: In
 
 test "in any upright window from 280 by 568, every control is wholly in view" {
   set_time_limit(10m)
-  tab = open_blank_tab()
-  if each(false, true) { tab.add_touch_screen() }
-  tab.visit("/")
-  tab.set_frame_rate(4)
+  tab = open_game(has_touch: each(false, true))
   expect_in_view_when_upright(tab, "button", 6)
 
   tab.click("Take off")
@@ -101,8 +91,7 @@ test "in any upright window from 280 by 568, every control is wholly in view" {
   expect_in_view_when_upright(tab, "dialog button", 5)
 
   tab.click("Fly on")
-  tab.resize(320, 568)  // A small sky is quicker to paint.
-  wait(91s)
+  fast_forward(tab, 91s)
   expect_in_view_when_upright(tab, "button", 5)
 }
 

@@ -1,8 +1,9 @@
 // All of a tour can be read, and worked by touch, in every window that the game is meant for.
-import test_tabs { BoundingBox, BrowserTab, css, open_blank_tab, wait }
-import ./browsing { camera_of, is_within, lay_a_straight_line, screens }
+import test_tabs { BoundingBox, BrowserTab, css, wait }
 import ../rules/vector { Vector }
 import ../rules/writing_area { area_reach }
+import ./browsing { camera_of, is_within, lay_a_straight_line, screens }
+import ./support/setup { open_game, small_phone }
 
 with test_tabs
 
@@ -70,11 +71,7 @@ fn expect_paper_legible(tab: BrowserTab, total: Int) {
 
 test "by touch alone, a whole tour can be flown and read in the smallest windows" {
   set_time_limit(15m)
-  tab = open_blank_tab()
-  tab.add_touch_screen()
-  tab.resize(280, 568)
-  tab.visit("/")
-  tab.set_frame_rate(4)
+  tab = open_game(screen: (280, 568), has_touch: true)
 
   // A straight line gets the longest stories, and is paid in Bluster Head, where Hen leads.
   for (way_on, fee) in [
@@ -102,11 +99,7 @@ test "by touch alone, a whole tour can be flown and read in the smallest windows
 
 test "a single flight's paper fits every window too" {
   set_time_limit(10m)
-  tab = open_blank_tab()
-  tab.add_touch_screen()
-  tab.resize(320, 568)  // A small sky is quicker to paint.
-  tab.visit("/")
-  tab.set_frame_rate(4)
+  tab = open_game(screen: small_phone, has_touch: true)
   tab.tap("Take off")
   lay_a_straight_line(tab)
   wait(85s)
@@ -138,24 +131,16 @@ fn fly_a_line_and_land(tab: BrowserTab, width: Int, height: Int, flying_time: Du
   wait(1s)  // Any sooner, a tap in the same place is dropped as the second half of a double tap.
 }
 
-fn open_by_touch() -> BrowserTab {
-  tab = open_blank_tab()
-  tab.add_touch_screen()
-  tab.visit("/")
-  tab.set_frame_rate(4)
-  tab
-}
-
 test "by touch alone, a single flight can be landed early in the smallest windows" {
   set_time_limit(10m)
-  (tab, (width, height)) = (open_by_touch(), each(smallest))
+  (tab, (width, height)) = (open_game(has_touch: true), each(smallest))
   fly_a_line_and_land(tab, width, height, 90s)
   expect_paper_legible(tab, 0)
 }
 
 test "by touch alone, each flight of a tour can be landed early in the smallest windows" {
   set_time_limit(15m)
-  tab = open_by_touch()
+  tab = open_game(has_touch: true)
   for (way_on, (width, height), flying_time, fee) in [
     ("County tour", (568, 320), 90s, 0),
     ("On to Upper Bramble", (280, 568), 85s, 0),
@@ -171,9 +156,7 @@ test "by touch alone, each flight of a tour can be landed early in the smallest 
 
 test "a pause before the last box fits too, with its note about landing" {
   set_time_limit(5m)
-  tab = open_blank_tab()
-  if each(false, true) { tab.add_touch_screen() }
-  tab.visit("/")
+  tab = open_game(has_touch: each(false, true))
   if each(false, true) { tab.click("County tour") }
   tab.click("Take off")
   tab.click("Pause")
@@ -182,10 +165,8 @@ test "a pause before the last box fits too, with its note about landing" {
 
 test "the menu fits every window, with a best fee for each village and a best tour" {
   set_time_limit(5m)
-  tab = open_blank_tab()
-  if each(false, true) { tab.add_touch_screen() }
-  tab.store(:local, "logbook", `{"fees":{"puddle":1020,"bramble":1000,"bluster":980},"tour":3000}`)
-  tab.visit("/")
+  logbook = `{"fees":{"puddle":1020,"bramble":1000,"bluster":980},"tour":3000}`
+  tab = open_game(has_touch: each(false, true), logbook: logbook)
   expect tab.count(css(".best-fee, #best-tour")) == 4
   expect_poster_legible(tab)
 }

@@ -1,7 +1,8 @@
 // The mouse flies the plane from anywhere in the window, but for the buttons.
 import test_tabs { BrowserTab, css, wait }
-import ./browsing { camera_of, is_on, numbers, take_off }
 import ../rules/plane { Plane }
+import ./browsing { camera_of, is_on, numbers }
+import ./support/setup { take_off, upright_phone }
 
 with test_tabs
 
@@ -13,8 +14,7 @@ fn point_at_middle_of(tab: BrowserTab, part: Str) {
 
 test "in a tall window, the mouse pulls up and lays smoke over the match board" {
   set_time_limit(2m)
-  tab = take_off()
-  tab.resize(960, 1080)
+  tab = take_off(screen: (960, 1080))
   point_at_middle_of(tab, css("#sky"))
   point_at_middle_of(tab, css(".crowd"))
   wait(1s)
@@ -77,9 +77,7 @@ test "in every shape of window, the mouse steers and lays smoke over all that is
 
 test "a press does the job of the part where it began, wherever it's moved and let go" {
   set_time_limit(5m)
-  tab = take_off()
-  (width, height) = each((568, 320), (390, 800))
-  tab.resize(width, height)
+  tab = take_off(screen: each((568, 320), upright_phone))
   for start in ["Smoke", "Scrub", "Sound", "Pause", css(".crowd")] {
     point_at_middle_of(tab, start)
     tab.pointer_down()
@@ -101,8 +99,7 @@ test "a press does the job of the part where it began, wherever it's moved and l
 
 test "on an upright phone, a finger on a board still does nothing" {
   set_time_limit(2m)
-  tab = take_off()
-  tab.resize(390, 800)
+  tab = take_off(screen: upright_phone)
   tab.finger_down(css("main"), 300.0, 60.0)
   wait(1s)
   expect numbers(tab, "#knots") == [75] and not is_on(tab, "Smoke")

@@ -1,21 +1,16 @@
 // What the page shows of the fee.
 import test_tabs { BrowserTab, css, wait }
-import ./browsing { lay_a_straight_line, numbers, on_screen, take_off, write_an_o }
+import ./browsing { lay_a_straight_line, numbers, on_screen, write_an_o }
+import ./support/setup { desktop, resize, small_phone, take_off }
 
 with test_tabs
 
 fn purse(tab: BrowserTab) -> List<Text> { tab.texts(css("#fee, #wages, #scoop, #crier")) }
 
-// Hen leads the first election there, so a straight line is paid 4 for each of seconds 5 to 18.
-fn start_earning() -> BrowserTab {
-  tab = take_off(village: "Bluster Head")
-  tab.resize(320, 568)  // A small sky is quicker to paint.
-  tab
-}
-
+// With Hen ahead, a straight line is paid 4 for each of seconds 5 to 18.
 test "the fee, the latest second's wages and the boxes toward Town crier show in flight" {
   set_time_limit(2m)
-  tab = start_earning()
+  tab = take_off(village: "Bluster Head", screen: small_phone)
   expect tab.texts(css(".ahead .name")) == ["Hen"] and purse(tab) == ["0", "no pay", "–", "0 of 3"]
   lay_a_straight_line(tab)
   wait(8500ms)
@@ -36,7 +31,7 @@ fn pause_for_a_minute(tab: BrowserTab) {
 
 test "a pause stops the wages, and an open scoop's time" {
   set_time_limit(5m)
-  tab = start_earning()
+  tab = take_off(village: "Bluster Head", screen: small_phone)
   lay_a_straight_line(tab)
   wait(500ms)
   pause_for_a_minute(tab)
@@ -92,14 +87,14 @@ test "the last screen has the fee and its pay slip, which don't move however lon
 
   wait(9s)
   write_an_o(tab)
-  tab.resize(320, 568)  // A small sky is quicker to paint.
+  resize(tab, small_phone)
   var matches = List<Int>()
   for _ in 61..=90 {
     wait(1s)
     matches.push(numbers(tab, ".percent")[1])
   }
 
-  tab.resize(1280, 800)
+  resize(tab, desktop)
   expect leaders == ["Cow", "Cow", "Unicorn"]
   expect (matches.sum(percent => percent / 10), matches[29]) == (222, 75)
   paid: List<Text> = [
@@ -110,7 +105,7 @@ test "the last screen has the fee and its pay slip, which don't move however lon
   expect slip(tab) == paid and tab.texts(css("#paid strong")) == ["422 coins"]
   expect not tab.is_visible(css(".slip-button"))
 
-  tab.resize(320, 568)
+  resize(tab, small_phone)
   wait(1m)
   expect slip(tab) == [] and tab.texts(css("#paid strong")) == ["422 coins"]
   tab.press_in(css(".slip-button"), "enter")

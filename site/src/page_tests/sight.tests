@@ -1,9 +1,10 @@
 // The pilot can see all the smoke that the crowd reads, and where the plane is.
 import page { Rect }
-import test_tabs { BoundingBox, BrowserTab, css, open_blank_tab, wait }
-import ./browsing { camera_of, is_within, numbers, screens, take_off }
+import test_tabs { BoundingBox, BrowserTab, css, wait }
 import ../rules/vector { Vector }
 import ../rules/writing_area { area_reach }
+import ./browsing { camera_of, is_within, numbers, screens }
+import ./support/setup { desktop, fast_forward, take_off, upright_phone }
 
 with test_tabs
 
@@ -21,8 +22,7 @@ fn has_red_near(tab: BrowserTab, x: F64, y: F64, reach: Int) -> Bool {
 
 test "smoke that's laid off the side of a phone isn't read, there or on any screen" {
   set_time_limit(2m)
-  tab = take_off()
-  tab.resize(each(390, 1280), 800)
+  tab = take_off(screen: each(upright_phone, desktop))
   wait(5250ms)
   tab.key_down("space")
   wait(250ms)
@@ -34,8 +34,7 @@ test "smoke that's laid off the side of a phone isn't read, there or on any scre
 
 test "no smoke stays behind the match board" {
   set_time_limit(2m)
-  tab = take_off()
-  tab.resize(1024, 768)
+  tab = take_off(screen: (1024, 768))
   tab.key_down("space")
   wait(6s)
   tab.key_up("space")
@@ -49,17 +48,15 @@ test "no smoke stays behind the match board" {
 
 test "a marker shows the plane while it's off the side of a phone" {
   set_time_limit(2m)
-  tab = take_off()
-  tab.resize(390, 800)
+  tab = take_off(screen: upright_phone)
   wait(5500ms)
   expect has_red_near(tab, 364.0, 200.0, 24)
 }
 
 test "the marker shows while the plane is behind a board, and not where there's room to see it" {
   set_time_limit(2m)
-  tab = take_off()
   (width, is_marked) = each((1024, true), (1600, false))
-  tab.resize(width, 768)
+  tab = take_off(screen: (width, 768))
   wait(5500ms)
   area = area_on_screen(tab)
   expect has_red_near(tab, area.x + area.width * 0.94, area.y + area.height * 0.3, 12) == is_marked
@@ -100,20 +97,14 @@ fn expect_area_in_view(tab: BrowserTab, width: Int, height: Int, panel_count: In
 
 test "on every screen, all of the writing area is in view at the first box, the last and the end" {
   set_time_limit(10m)
-  tab = open_blank_tab()
-  if each(false, true) { tab.add_touch_screen() }
-  tab.visit("/")
-  tab.set_frame_rate(4)
-  tab.click("Take off")
+  tab = take_off(has_touch: each(false, true))
   for (width, height) in screens { expect_area_in_view(tab, width, height) }
 
-  tab.resize(320, 568)  // A small sky is quicker to paint.
-  wait(57s)
+  fast_forward(tab, 57s)
   expect tab.has_text(css(".news"), "Last box")
   for (width, height) in screens { expect_area_in_view(tab, width, height) }
 
-  tab.resize(320, 568)
-  wait(27s)
+  fast_forward(tab, 27s)
   for (width, height) in screens {
     has_slip = width >= 600 and height >= 580
     expect_area_in_view(tab, width, height, panel_count: if has_slip { 4 } else { 3 })
@@ -136,8 +127,7 @@ test "the guide gives up none of its height on an upright phone" {
 
 test "the mouse leads to the place that it's over, where the panels have squeezed the sky" {
   set_time_limit(2m)
-  tab = take_off()
-  tab.resize(800, 790)
+  tab = take_off(screen: (800, 790))
   wait(250ms)
 
   // The plane takes off 140 below the area's top, and stays level only if it's led along that line.

@@ -1,18 +1,11 @@
 // The county tour, as the page shows it.
 import test_tabs { BrowserTab, css, wait }
-import ./browsing { lay_a_straight_line, open_game, write_an_o }
+import ./browsing { lay_a_straight_line, write_an_o }
+import ./support/setup { reload, resize, small_phone, start_tour }
 
 with test_tabs
 
 fn choices(tab: BrowserTab) -> List<Text> { tab.texts(css(":is(.choices, dialog) button")) }
-
-// With one election skipped, Owl leads at first in Little Puddle, and Hen in Bluster Head.
-fn start_tour() -> BrowserTab {
-  tab = open_game()
-  tab.click(css(".village strong", text: "Upper Bramble"))
-  tab.click("County tour")
-  tab
-}
 
 fn expect_briefing(tab: BrowserTab, village: Str, seconds: Int) {
   expect tab.texts(css("h1")) == [village] and tab.is_focused("Take off")
@@ -25,7 +18,7 @@ fn fly_an_o_over_little_puddle(tab: BrowserTab) {
   tab.press("enter")
   expect tab.texts(css(".ahead .name")) == ["Owl"]
   write_an_o(tab)
-  tab.resize(320, 568)  // A small sky is quicker to paint.
+  resize(tab, small_phone)
   wait(71s)
 }
 
@@ -64,14 +57,13 @@ test "a tour flies each village once, whatever is cheered, and ends on its total
   for _ in 0..2 {
     expect tab.texts(css(".best-fee, #best-tour"))
       == ["Best fee 84", "Best fee 56", "Best tour 140, Puddle Jumper"]
-    tab.reload()
+    reload(tab)
   }
 }
 
 test "a briefing waits for longer than the display behind it lasts, and saves nothing" {
   set_time_limit(5m)
-  tab = start_tour()
-  tab.resize(320, 568)  // A small sky is quicker to paint.
+  tab = start_tour(screen: small_phone)
   wait(85s)
   expect_briefing(tab, "Little Puddle", 30)
   expect tab.stored(:local, "logbook") is none
@@ -93,11 +85,10 @@ test "giving up or reloading ends a tour, and keeps just its finished flights' b
   expect tab.texts(css("#fee")) == ["56"]
   tab.click("Pause")
   expect choices(tab) == ["Fly on", "Land now", "Give up the tour", "Goals"]
-  if each(false, true) { tab.reload() } else { tab.click("Give up the tour") }
+  if each(false, true) { reload(tab) } else { tab.click("Give up the tour") }
   expect tab.texts(css(".village:first-child .best-fee")) == ["Best fee 84"]
   expect tab.count(css(".best-fee")) == 1 and tab.count(css("#best-tour")) == 0
 
-  tab.set_frame_rate(4)
   tab.click("Take off")
   wait(91s)
   expect tab.is_visible("Fly again") and tab.texts(css(".takings")) == ["Fee 0 coins"]
