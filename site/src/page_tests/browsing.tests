@@ -1,12 +1,9 @@
 // Steps and questions that the page tests share.
 import page { Rect }
 import test_tabs { BoundingBox, BrowserTab, css, wait }
+import ../rules/vector { Vector }
+import ../rules/writing_area { area_reach }
 import ../scene/camera { Camera }
-
-pub const screens = [
-  (390, 800), (800, 390), (1024, 768), (1280, 800), (320, 568), (360, 600), (390, 664),
-  (568, 320), (667, 280), (768, 1024), (700, 700), (800, 790), (1920, 1080), (280, 568), (280, 915),
-]
 
 // No steering, and Smoke held for the first six seconds.
 pub fn lay_a_straight_line(tab: BrowserTab) {
@@ -47,11 +44,6 @@ pub fn numbers(tab: BrowserTab, selector: Str) -> List<Int> {
   })
 }
 
-pub fn is_within(inner: BoundingBox, outer: BoundingBox) -> Bool {
-  is_between_sides = outer.x <= inner.x and inner.x + inner.width <= outer.x + outer.width
-  is_between_sides and outer.y <= inner.y and inner.y + inner.height <= outer.y + outer.height
-}
-
 // Leads the plane round from the top, an hour of the clock face at a time, and slower on the climb.
 pub fn write_an_o(tab: BrowserTab) {
   point_to(tab, 250.0, -220.0)
@@ -66,4 +58,28 @@ pub fn write_an_o(tab: BrowserTab) {
   }
 
   tab.pointer_up()
+}
+
+// Where the camera puts the writing area in the window.
+pub fn writing_area(tab: BrowserTab) -> BoundingBox {
+  (sky, area) = (tab.bounding_box(css("#sky")), camera_of(tab).box_around(Vector {}, area_reach))
+  BoundingBox { x: sky.x + area.x, y: sky.y + area.y, width: area.width, height: area.height }
+}
+
+// In flight, the painted outline agrees with `writing_area`.
+pub fn expect_outline(tab: BrowserTab) {
+  area = camera_of(tab).box_around(Vector {}, area_reach)
+
+  // These places are away from the sun, against which the outline doesn't show.
+  (x, y) = (area.x + area.width * 0.4, area.y + area.height * 0.08)
+  for side in [area.x, area.x + area.width] { expect has_outline(tab, side, y, Vector(1.0, 0.0)) }
+  for end in [area.y, area.y + area.height] { expect has_outline(tab, x, end, Vector(0.0, 1.0)) }
+}
+
+// The outline is paler than the sky that's a few steps across it.
+fn has_outline(tab: BrowserTab, x: F64, y: F64, step: Vector) -> Bool {
+  reds = [-4.0, 0.0, 4.0].map(
+    steps => tab.color_at(css("#sky"), x + step.x * steps, y + step.y * steps).r
+  )
+  reds[1] > max(reds[0], reds[2])
 }

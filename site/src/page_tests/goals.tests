@@ -1,7 +1,7 @@
 // The pilot can always find out what the rosettes ask for, what's paid, and what landing costs.
-import test_tabs { BoundingBox, BrowserTab, css, wait }
-import ./browsing { is_within, screens }
-import ./support/setup { fast_forward, open_game, take_off, upright_phone }
+import test_tabs { BrowserTab, css, wait }
+import ./support/fitting { is_in_window, is_within, screens }
+import ./support/setup { fast_forward, open_game, resize, take_off, upright_phone }
 
 with test_tabs
 
@@ -26,14 +26,13 @@ test "on a phone, a finger can bring up the goals on the last screen" {
 }
 
 fn expect_goals_within_reach(tab: BrowserTab) {
-  for (width, height) in screens {
-    tab.resize(width, height)
-    screen = BoundingBox { x: 0.0, y: 0.0, width: F64(width), height: F64(height) }
-    expect is_within(tab.bounding_box("Goals"), screen)
+  for screen in screens {
+    resize(tab, screen)
+    expect is_in_window(tab.bounding_box("Goals"), screen)
     tab.tap("Goals")
     expect tab.texts(css(".goals-panel dd")) == goals
     panel = tab.bounding_box(css(".goals-panel"))
-    expect is_within(panel, screen)
+    expect is_in_window(panel, screen)
     expect tab.bounding_boxes(css(".goals-panel dd")).all(goal => is_within(goal, panel))
     tab.tap("Goals")
     expect not tab.is_visible(css(".goals-panel"))

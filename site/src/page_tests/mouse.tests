@@ -1,7 +1,7 @@
 // The mouse flies the plane from anywhere in the window, but for the buttons.
 import test_tabs { BrowserTab, css, wait }
 import ../rules/plane { Plane }
-import ./browsing { camera_of, is_on, numbers }
+import ./browsing { camera_of, expect_outline, is_on, numbers, writing_area }
 import ./support/setup { take_off, upright_phone }
 
 with test_tabs
@@ -103,4 +103,17 @@ test "on an upright phone, a finger on a board still does nothing" {
   tab.finger_down(css("main"), 300.0, 60.0)
   wait(1s)
   expect numbers(tab, "#knots") == [75] and not is_on(tab, "Smoke")
+}
+
+test "the mouse leads to the place that it's over, where the panels have squeezed the sky" {
+  set_time_limit(2m)
+  tab = take_off(screen: (800, 790))
+  wait(250ms)
+
+  // The plane takes off 140 below the area's top, and stays level only if it's led along that line.
+  expect_outline(tab)
+  area = writing_area(tab)
+  tab.point_at(css("#sky"), 400.0, area.y + area.height * 140.0 / 600.0)
+  wait(1s)
+  expect numbers(tab, "#knots") == [75]
 }
