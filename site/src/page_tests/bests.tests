@@ -1,6 +1,6 @@
 // The bests that the browser remembers.
 import test_tabs { BrowserTab, css, wait }
-import ./browsing { lay_a_straight_line }
+import ./support/flying { lay_a_straight_line }
 import ./support/setup { choose_flight, open_game, reload, small_phone }
 
 with test_tabs
@@ -12,7 +12,7 @@ fn start_earning_56(tab: BrowserTab) {
   lay_a_straight_line(tab)
 }
 
-test "rosettes that were saved before there were fees stay, beside a new best fee" {
+test "a logbook that has only rosettes keeps them, beside a new best fee" {
   set_time_limit(5m)
   tab = open_game(screen: small_phone, logbook: `{"rosettes":{"bluster":2}}`)
   expect tab.count(css(".village:last-child .earned")) == 2 and tab.count(css(".best-fee")) == 0

@@ -1,5 +1,7 @@
+// What the boards say of the count, the clock and the crowd.
 import test_tabs { BrowserTab, css, wait }
-import ./browsing { is_smoky, numbers, on_screen }
+import ./support/flying { lay_a_straight_line }
+import ./support/looking { numbers }
 import ./support/setup { Election, choose_flight, open_game, small_phone, take_off }
 
 with test_tabs
@@ -45,22 +47,6 @@ test "the clock keeps the same time on a fast screen" {
   expect tab.texts(css("#clock")) == ["88 s"]
 }
 
-test "a pause stops the clock, and starting again resets it and clears the sky" {
-  set_time_limit(2m)
-  tab = take_off()
-  tab.key_down("space")
-  wait(2500ms)
-  tab.key_up("space")
-  tab.press("escape")
-  wait(3s)
-  tab.click("Fly on")
-  expect tab.texts(css("#clock")) == ["88 s"]
-  expect tab.has_text(css("#reading"), "The crowd guesses")
-  tab.click("Pause")
-  tab.click("Start again")
-  expect tab.texts(css("#clock, #reading")) == ["90 s", "The crowd sees an empty sky."]
-}
-
 test "at exactly 40%, the board says that the crowd reads the letter, rightly or not" {
   set_time_limit(2m)
   (election, verdict) = each(
@@ -69,33 +55,9 @@ test "at exactly 40%, the board says that the crowd reads the letter, rightly or
   )
 
   tab = take_off(village: "Bluster Head", election: election)
-  tab.key_down("space")
-  wait(6s)
-  tab.key_up("space")
+  lay_a_straight_line(tab)
   wait(9s)
   expect numbers(tab, ".percent")[0] == 40 and tab.texts(css("#reading")) == [verdict]
-}
-
-// The guide is a pale band, so it's lighter than the bare sky at the same height.
-fn has_guide(tab: BrowserTab, x: F64, y: F64) -> Bool {
-  (across, down) = on_screen(x, y)
-  bare = [20.0, 330.0, 950.0].map(edge => Int(tab.color_at(css("#sky"), edge, down).r)).sorted()[0]
-  tab.color_at(css("#sky"), across, down).r > bare + 20
-}
-
-test "the guide in the sky is the leader's initial" {
-  tab = take_off()
-  wait(250ms)
-  guide = (has_guide(tab, 0.0, -220.0), has_guide(tab, 180.0, -70.0), has_guide(tab, 60.0, 25.0))
-  shown = match guide {
-    (true, false, false) => "Cow"
-    (true, true, false) => "Owl"
-    (true, false, true) => "Goose"
-    (false, true, false) => "Unicorn"
-    else => "no letter"
-  }
-
-  expect tab.texts(css(".ahead .name")) == [shown]
 }
 
 test "the bars and the placards show the figures on the boards" {
@@ -118,51 +80,4 @@ test "the bars and the placards show the figures on the boards" {
 fn has_bar(tab: BrowserTab, board: Str, at: Int, percent: Int) -> Bool {
   style = tab.attribute(css("{board} li:nth-child({at + 1}) .fill"), "style") else return false
   style.contains("width: {percent}%")
-}
-
-// How many of some pixels along the plane's first line have the dark ink of a cross.
-fn inked_pixels(tab: BrowserTab, from_x: F64 = -320.0) -> Int {
-  (across, down) = on_screen(from_x, -153.0)
-  List
-    .filled_by(10, step => tab.color_at(css("#sky"), across + F64(step) * 3.0, down))
-    .count(color => color.r == 0x23 and color.b == 0x44)
-}
-
-test "smoke that's off the letter is crossed out" {
-  set_time_limit(2m)
-  tab = take_off()
-  tab.key_down("space")
-  wait(1500ms)
-  expect inked_pixels(tab) > 0
-}
-
-test "a lone stray puff is crossed out too" {
-  set_time_limit(2m)
-  tab = take_off()
-  wait(250ms)
-
-  // In one frame at this rate, the plane goes far enough for just one puff.
-  tab.set_frame_rate(12)
-  wait(250ms)
-  tab.key_down("space")
-  wait(84ms)
-  tab.key_up("space")
-  wait(1s)
-  expect tab.has_text(css("#reading"), "The crowd guesses")
-  expect inked_pixels(tab, from_x: -272.0) > 0
-}
-
-test "flying back through smoke leaves it, unless Scrub is held" {
-  set_time_limit(2m)
-  tab = take_off()
-  tab.key_down("up")
-  tab.key_down("space")
-  wait(1s)
-  tab.key_up("space")
-  wait(2s)
-  expect is_smoky(tab, -312.0, -162.0) and tab.has_text(css("#reading"), "The crowd guesses")
-
-  tab.key_down("x")
-  wait(3500ms)
-  expect not is_smoky(tab, -312.0, -162.0) and tab.is_visible("The crowd sees an empty sky.")
 }

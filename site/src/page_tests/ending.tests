@@ -1,5 +1,7 @@
+// The last screen: the paper, the cheer and the rosettes.
 import test_tabs { BrowserTab, becomes_true, css, wait }
-import ./browsing { numbers, write_an_o }
+import ./support/flying { lay_a_straight_line, write_an_o }
+import ./support/looking { numbers }
 import ./support/setup {
   Election, choose_flight, fast_forward, open_game, reload, small_phone, take_off,
 }
@@ -43,9 +45,7 @@ test "with no smoke, nobody is cheered" {
 
 fn end_on_a_guess(election: Election) -> BrowserTab {
   tab = take_off(election: election)
-  tab.key_down("space")
-  wait(6s)
-  tab.key_up("space")
+  lay_a_straight_line(tab)
   fast_forward(tab, 85s)
   expect numbers(tab, ".percent") == [6, 6, 9, 3]
   tab

@@ -1,18 +1,12 @@
-// The controls of a flight, with several fingers on the screen at once.
+// Flying by touch, with one finger or several at once.
 import random { Rng }
 import test_tabs { BrowserTab, css, wait }
-import ./browsing { is_on }
+import ./support/looking { is_on, middle_of, numbers }
 import ./support/setup { take_off, upright_phone }
 
 with test_tabs
 
 const phones = [upright_phone, (568, 320)]
-
-// These go by the place in the window, since a board lets a finger through to what's under it.
-fn middle_of(tab: BrowserTab, part: Str) -> (F64, F64) {
-  box = tab.bounding_box(part)
-  (box.x + box.width / 2.0, box.y + box.height / 2.0)
-}
 
 fn touch(tab: BrowserTab, part: Str, finger: Int) {
   (x, y) = middle_of(tab, part)
@@ -161,4 +155,26 @@ test "a lever is held until the last finger on it is lifted" {
   tab.finger_up(finger: 2)
   wait(250ms)
   expect is_on(tab, "Smoke") and not is_on(tab, "Scrub")
+}
+
+test "one finger steers without smoke, and a second works the lever even if it slides off" {
+  tab = take_off()
+  tab.finger_down(css("#sky"), 800.0, 200.0)
+  wait(500ms)
+  expect not is_on(tab, "Smoke")
+  tab.finger_down("Smoke", 10.0, 10.0, finger: 2)
+  tab.finger_move("Smoke", -200.0, 10.0, finger: 2)
+  wait(500ms)
+  expect is_on(tab, "Smoke")
+  tab.finger_up(finger: 2)
+  wait(500ms)
+  expect not is_on(tab, "Smoke")
+}
+
+test "on an upright phone, a finger on a board does nothing" {
+  set_time_limit(2m)
+  tab = take_off(screen: upright_phone)
+  tab.finger_down(css("main"), 300.0, 60.0)
+  wait(1s)
+  expect numbers(tab, "#knots") == [75] and not is_on(tab, "Smoke")
 }

@@ -1,6 +1,7 @@
 // Landing early, as the page shows it.
 import test_tabs { BrowserTab, css, wait }
-import ./browsing { is_smoky, lay_a_straight_line, numbers, write_an_o }
+import ./support/flying { lay_a_straight_line, write_an_o }
+import ./support/looking { is_smoky, numbers }
 import ./support/setup {
   desktop, fast_forward, open_game, reload, resize, small_phone, start_tour, take_off,
 }

@@ -1,10 +1,11 @@
 // What fits in which window, screen by screen.
 import test_tabs { BrowserTab, css, wait }
-import ./browsing { expect_outline, lay_a_straight_line, writing_area }
 import ./support/fitting {
   expect_area_in_view, expect_panels_fit, has_slip_board, is_in_window, is_within, screens,
   smallest, tightest,
 }
+import ./support/flying { lay_a_straight_line }
+import ./support/looking { expect_outline, writing_area }
 import ./support/setup {
   Screen, fast_forward, open_game, resize, small_phone, take_off, upright_phone,
 }
@@ -229,7 +230,7 @@ test "by touch alone, a whole tour can be flown and read in the smallest windows
   set_time_limit(15m)
   tab = open_game(screen: (280, 568), has_touch: true)
 
-  // A straight line gets the longest stories, and is paid in Bluster Head, where Hen leads.
+  // A straight line gets the longest stories, and is paid in Bluster Head, by `hen_starts`.
   for (way_on, fee) in [
     ("County tour", 0),
     ("On to Upper Bramble", 0),
@@ -239,9 +240,7 @@ test "by touch alone, a whole tour can be flown and read in the smallest windows
     expect_poster_fits(tab)
     tab.resize(280, 568)
     tab.tap("Take off")
-    tab.finger_down("Smoke", 10.0, 10.0)
-    wait(6s)
-    tab.finger_up()
+    lay_a_straight_line(tab, by_touch: true)
     for _ in 0..3 {
       expect_flight_fits(tab)
       wait(29s)
@@ -257,9 +256,7 @@ test "by touch alone, a whole tour can be flown and read in the smallest windows
 fn fly_a_line_and_land(tab: BrowserTab, screen: Screen, flying_time: Duration) {
   resize(tab, screen)
   tab.tap("Take off")
-  tab.finger_down("Smoke", 10.0, 10.0)
-  wait(6s)
-  tab.finger_up()
+  lay_a_straight_line(tab, by_touch: true)
   wait(flying_time - 15500ms)
   tab.tap("Pause")
   expect_pause_fits(tab)

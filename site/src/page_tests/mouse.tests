@@ -1,15 +1,28 @@
 // The mouse flies the plane from anywhere in the window, but for the buttons.
 import test_tabs { BrowserTab, css, wait }
 import ../rules/plane { Plane }
-import ./browsing { camera_of, expect_outline, is_on, numbers, writing_area }
+import ./support/flying { point_to }
+import ./support/looking {
+  camera_of, expect_outline, is_on, is_smoky, middle_of, numbers, writing_area,
+}
 import ./support/setup { take_off, upright_phone }
 
 with test_tabs
 
-// This goes by the place in the window, since a board lets the pointer through to what's under it.
+test "the plane follows the mouse, and writes while its button is down" {
+  tab = take_off()
+  point_to(tab, 300.0, 120.0)
+  tab.pointer_down()
+  wait(4s)
+  tab.pointer_up()
+  wait(250ms)
+  expect is_smoky(tab, 0.0, -13.0) and not is_smoky(tab, 0.0, -160.0)
+  expect not is_on(tab, "Smoke")
+}
+
 fn point_at_middle_of(tab: BrowserTab, part: Str) {
-  box = tab.bounding_box(part)
-  tab.point_at(css("main"), box.x + box.width / 2.0, box.y + box.height / 2.0)
+  (x, y) = middle_of(tab, part)
+  tab.point_at(css("main"), x, y)
 }
 
 test "in a tall window, the mouse pulls up and lays smoke over the match board" {
@@ -44,8 +57,7 @@ const shapes = [(1280, 800), (568, 320), (700, 700), (800, 1000), (390, 800)]
 
 // The airspeed of a plane that's led from take-off, for a second, to the middle of this part.
 fn knots_if_led_to(tab: BrowserTab, part: Str) -> F64 {
-  (sky, box) = (tab.bounding_box(css("#sky")), tab.bounding_box(part))
-  (x, y) = (box.x + box.width / 2.0, box.y + box.height / 2.0)
+  (sky, (x, y)) = (tab.bounding_box(css("#sky")), middle_of(tab, part))
   place = camera_of(tab).place_at(x - sky.x, y - sky.y)
   var plane = Plane {}
   for _ in 0..60 { plane.tick(plane.stick_toward(place)) }
@@ -95,14 +107,6 @@ test "a press does the job of the part where it began, wherever it's moved and l
 
   // Only the press that began on Sound was a click on it.
   expect not is_on(tab, "Sound") and not tab.is_visible("Fly on")
-}
-
-test "on an upright phone, a finger on a board still does nothing" {
-  set_time_limit(2m)
-  tab = take_off(screen: upright_phone)
-  tab.finger_down(css("main"), 300.0, 60.0)
-  wait(1s)
-  expect numbers(tab, "#knots") == [75] and not is_on(tab, "Smoke")
 }
 
 test "the mouse leads to the place that it's over, where the panels have squeezed the sky" {

@@ -1,6 +1,7 @@
 // What the page shows of the fee.
 import test_tabs { BrowserTab, css, wait }
-import ./browsing { lay_a_straight_line, numbers, on_screen, write_an_o }
+import ./support/flying { lay_a_straight_line, write_an_o }
+import ./support/looking { numbers, on_screen }
 import ./support/setup { desktop, resize, small_phone, take_off }
 
 with test_tabs

@@ -1,6 +1,6 @@
 // The county tour, as the page shows it.
 import test_tabs { BrowserTab, css, wait }
-import ./browsing { lay_a_straight_line, write_an_o }
+import ./support/flying { lay_a_straight_line, write_an_o }
 import ./support/setup { reload, resize, small_phone, start_tour }
 
 with test_tabs

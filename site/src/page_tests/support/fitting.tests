@@ -1,6 +1,6 @@
 // What it means for a part of the page to fit its window, and the windows in which that's tried.
 import test_tabs { BoundingBox, BrowserTab, css }
-import ../browsing { writing_area }
+import ./looking { writing_area }
 import ./setup { Screen }
 
 pub const screens = [

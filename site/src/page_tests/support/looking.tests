@@ -1,31 +1,25 @@
-// Steps and questions that the page tests share.
+// Questions about what the page shows, and where.
 import page { Rect }
-import test_tabs { BoundingBox, BrowserTab, css, wait }
-import ../rules/vector { Vector }
-import ../rules/writing_area { area_reach }
-import ../scene/camera { Camera }
-
-// No steering, and Smoke held for the first six seconds.
-pub fn lay_a_straight_line(tab: BrowserTab) {
-  tab.key_down("space")
-  wait(6s)
-  tab.key_up("space")
-}
+import test_tabs { BoundingBox, BrowserTab, css }
+import ../../rules/vector { Vector }
+import ../../rules/writing_area { area_reach }
+import ../../scene/camera { Camera }
 
 pub fn is_on(tab: BrowserTab, lever: Str) -> Bool { tab.attribute(lever, "aria-pressed") == "true" }
 
 // Where a place in the scene is, in a window of 1280 by 800.
 pub fn on_screen(x: F64, y: F64) -> (F64, F64) { (640.0 + x / 1.2, (y + 370.0) / 1.2) }
 
+// This is a place in the window, since a board lets a pointer through to what's under it.
+pub fn middle_of(tab: BrowserTab, part: Str) -> (F64, F64) {
+  box = tab.bounding_box(part)
+  (box.x + box.width / 2.0, box.y + box.height / 2.0)
+}
+
 pub fn camera_of(tab: BrowserTab) -> Camera {
   (sky, room) = (tab.bounding_box(css("#sky")), tab.bounding_box(css("#clearing")))
   clearing = Rect { x: room.x - sky.x, y: room.y - sky.y, width: room.width, height: room.height }
   Camera { width: sky.width, height: sky.height, clearing }
-}
-
-pub fn point_to(tab: BrowserTab, x: F64, y: F64) {
-  (across, down) = on_screen(x, y)
-  tab.point_at(css("#sky"), across, down)
 }
 
 // The sky where letters go is dark, and every smoke is bright. This looks to both sides of the
@@ -42,22 +36,6 @@ pub fn numbers(tab: BrowserTab, selector: Str) -> List<Int> {
   tab.texts(css(selector)).map(text => {
     text.replace("%", "").to_int() else panic("that isn't a number")
   })
-}
-
-// Leads the plane round from the top, an hour of the clock face at a time, and slower on the climb.
-pub fn write_an_o(tab: BrowserTab) {
-  point_to(tab, 250.0, -220.0)
-  wait(8s)
-  point_to(tab, 0.0, -220.0)
-  wait(1500ms)
-  tab.pointer_down()
-  for hour, quarters in [3, 3, 2, 2, 2, 2, 3, 3, 5, 5, 5, 5, 2] {
-    angle = (-120.0 - 30.0 * F64(hour)).to_radians()
-    point_to(tab, 190.0 * angle.cos(), 220.0 * angle.sin())
-    wait(250ms * quarters)
-  }
-
-  tab.pointer_up()
 }
 
 // Where the camera puts the writing area in the window.
