@@ -121,6 +121,28 @@ class Zoom(GameTest):
         self.zoom_out()
         self.expect_flying()
 
+    def test_a_waiting_flight_can_be_paused_and_landed_by_the_keys(self):
+        self.open_game((800, 390))
+        self.choose("Take off")
+        self.run_frames(65.5)
+        self.assertEqual(self.text_of("#clock"), "25 s")
+        self.browser.call("Emulation.setPageScaleFactor", pageScaleFactor=1.4)
+        self.browser.evaluate("settle()")
+        self.expect_waiting()
+
+        self.press_escape()
+        self.run_frames(1)
+        self.assertEqual(self.text_of("dialog h2"), "Paused")
+        self.assertIsNone(self.text_of("[role=alert]"))
+        self.press_escape()
+        self.expect_waiting()
+        self.assertIsNone(self.text_of("dialog"))
+        self.assertEqual(self.text_of("#clock"), "25 s")
+
+        self.key_down("KeyL")
+        self.assertEqual(self.text_of("#landing"), "Landed with 25 seconds to spare")
+        self.assertIsNone(self.text_of("[role=alert]"))
+
     def test_a_pinch_anywhere_undoes_a_zoom_on_any_screen(self):
         self.open_game((800, 390))
         for buttons in [[], ["Take off"], ["Pause"]]:

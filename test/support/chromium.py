@@ -164,6 +164,12 @@ class GameTest(unittest.TestCase):
     def key_up(self, code):
         self.browser.call("Input.dispatchKeyEvent", type="keyUp", code=code)
 
+    def press_escape(self):
+        for kind in ["keyDown", "keyUp"]:
+            self.browser.call("Input.dispatchKeyEvent", type=kind, code="Escape", key="Escape",
+                              windowsVirtualKeyCode=27)
+        self.browser.evaluate("settle()")
+
     def send_touch(self, kind, fingers):
         points = [{"id": finger, "x": x, "y": y} for finger, (x, y) in fingers.items()]
         self.browser.call("Input.dispatchTouchEvent", type=kind, touchPoints=points)

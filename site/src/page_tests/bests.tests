@@ -61,3 +61,12 @@ test "the menu gives the best tour with its rank" {
   tab = open_game(screen: small_phone, logbook: "\{\"tour\":{total}}")
   expect tab.texts(css("#best-tour")) == ["Best tour {shown}"]
 }
+
+test "a logbook that's cut short opens with no bests, and a flight can be finished" {
+  set_time_limit(5m)
+  tab = open_game(screen: small_phone, logbook: `{"fees":{"puddle":3`)
+  expect tab.count(css(".village")) == 3 and tab.count(css(".earned, .best-fee, #best-tour")) == 0
+  tab.click("Take off")
+  wait(91s)
+  expect tab.is_visible("Fly again") and tab.texts(css("#paid")) == ["Fee 0 coins"]
+}

@@ -81,3 +81,10 @@ fn has_bar(tab: BrowserTab, board: Str, at: Int, percent: Int) -> Bool {
   style = tab.attribute(css("{board} li:nth-child({at + 1}) .fill"), "style") else return false
   style.contains("width: {percent}%")
 }
+
+test "once the last box is in, the count says so" {
+  set_time_limit(5m)
+  tab = take_off(village: "Bluster Head", screen: small_phone)
+  wait(60500ms)
+  expect tab.texts(css("#opened, #next-box")) == ["5 of 5 boxes", "Every vote is in."]
+}

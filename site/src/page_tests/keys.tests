@@ -106,3 +106,50 @@ test "a key that's held down does just what one press of it does" {
     }
   }
 }
+
+test "a pull and a push cancel out, until one is let go" {
+  tab = take_off()
+  tab.key_down("up")
+  tab.key_down("down")
+  for _ in 0..8 {
+    wait(250ms)
+    expect numbers(tab, "#knots") == [75]
+  }
+
+  tab.key_up("down")
+  wait(500ms)
+  expect numbers(tab, "#knots")[0] < 70
+}
+
+// The airspeed at each quarter second, for a half second with or without ↑, and then a second more.
+fn knots_from_take_off(is_pulled: Bool = false, is_mouse_lowered: Bool = false) -> List<Int> {
+  tab = take_off()
+  wait(250ms)  // The page's first frame only starts its clock.
+  if is_pulled { tab.key_down("up") }
+  if is_mouse_lowered { point_to(tab, 0.0, 300.0) }
+  var knots = List<Int>()
+  for quarter in 1..=6 {
+    wait(250ms)
+    knots.extend(numbers(tab, "#knots"))
+    if quarter == 2 and is_pulled { tab.key_up("up") }
+  }
+
+  tab.close()
+  knots
+}
+
+test "a move of the mouse while ↑ is held counts for nothing, even once ↑ is let go" {
+  set_time_limit(2m)
+  climb = knots_from_take_off(is_pulled: true)
+  expect climb[5] < 65
+  expect knots_from_take_off(is_pulled: true, is_mouse_lowered: true) == climb
+  expect knots_from_take_off(is_mouse_lowered: true)[5] > 85
+}
+
+test "with Ctrl held, Space lays no smoke" {
+  tab = take_off()
+  tab.key_down("ctrl")
+  tab.key_down("space")
+  wait(1s)
+  expect not is_on(tab, "Smoke") and tab.is_visible("The crowd sees an empty sky.")
+}

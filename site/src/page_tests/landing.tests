@@ -1,5 +1,5 @@
 // Landing early, as the page shows it.
-import test_tabs { BrowserTab, css, wait }
+import test_tabs { BrowserTab, becomes_true, css, wait }
 import ./support/flying { lay_a_straight_line, write_an_o }
 import ./support/looking { is_smoky, numbers }
 import ./support/setup {
@@ -181,4 +181,13 @@ test "L does nothing on the menu or in a briefing, even once the display has had
   wait(2s)
   expect sky_colors(tab) != at_press
   expect tab.screen() == before and tab.stored(:local, "logbook") is none
+}
+
+test "a landed flight's picture is named after its village" {
+  set_time_limit(5m)
+  tab = fly_a_line_until_ten_seconds_are_left()
+  tab.press("l")
+  tab.click("Save a picture")
+  expect becomes_true(5s, () => tab.downloads().size == 1)
+  expect tab.downloads()[0].name == "smoke-over-bluster.png"
 }
