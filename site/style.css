@@ -31,7 +31,7 @@ main {
 }
 
 /* The paper is wider than a board only if the writing area, which needs 75vh, leaves it room. */
-.at-landed {
+.at-finished {
   --side: clamp(16em, (100vw - 75vh) / 2 - 1.7em, 21em);
   grid-template:
     "gazette clearing count" auto
@@ -113,19 +113,19 @@ dialog.paper { display: grid; gap: 1em }
     font-size: clamp(11px, min(1.5vh, 3.9vw), 17px);
   }
 
-  .at-landed {
+  .at-finished {
     grid-template:
       "gazette gazette" auto
       "clearing clearing" minmax(0, 1fr)
       "count crowd" auto / 1fr 1fr;
   }
 
-  main:not(.at-menu) #sky { grid-row: 2 / -2 }
+  main:not(.at-preflight) #sky { grid-row: 2 / -2 }
   .poster { width: min(100%, 36em); justify-self: center; gap: 0.55em; padding: 1em }
 }
 
 @media (max-aspect-ratio: 1) and (min-width: 600px) {
-  .at-landed {
+  .at-finished {
     grid-template:
       "gazette gazette gazette" auto
       "clearing clearing clearing" minmax(0, 1fr)
@@ -135,7 +135,7 @@ dialog.paper { display: grid; gap: 1em }
 
 /* In a small, wide window, the panels shrink to fit, and leave a third of it for the writing area. */
 @media (orientation: landscape) and ((max-width: 580px) or (max-height: 300px)) {
-  main:not(.at-menu) { font-size: min(1.9vw, 3.6vh) }
+  main:not(.at-preflight) { font-size: min(1.9vw, 3.6vh) }
 }
 
 /* In a short window, the poster's two halves go side by side. */

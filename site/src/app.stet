@@ -45,14 +45,14 @@ view Page() {
     on.contextmenu={if game.phase == :flying { event.prevent_default() }}
   >
     <Sky/>
-    if game.phase == :landed { <Gazette/> }
-    if game.phase == :menu {
+    if game.phase == :finished { <Gazette/> }
+    if game.phase == :preflight {
       if game.tour is some(tour) { <Briefing tour={tour}/> } else { <Menu/> }
     } else {
       <CountBoard/>
       <CrowdBoard/>
     }
-    if game.phase == :landed { <SlipBoard/> }
+    if game.phase == :finished { <SlipBoard/> }
     if game.is_in_flight {
       <Purse/>
       <Announcement/>

@@ -14,11 +14,13 @@ import ./zoom
 const display_head_start = 9 * ticks_per_second
 
 // By this time, any scrubbed smoke has thinned away, and any balloons have finished rising.
-const settling_seconds = 10.0
+const seconds_until_still = 10.0
 
-pub type Phase = menu | flying | paused | landed
+// Before take-off, the menu or a tour's briefing shows. A flight is finished when its time is up,
+// or when it's landed, which always means early.
+pub type Phase = preflight | flying | paused | finished
 
-pub var phase = Phase.menu
+pub var phase = Phase.preflight
 pub var flight = new_flight(:puddle)
 var autopilot = Autopilot()
 
@@ -37,7 +39,7 @@ pub var seconds_cheered = 0.0
 // The flying time at which this flight's latest scoop was won.
 pub var scooped_at: F64? = none
 
-// Whether the flight that landed last beat its village's best fee, and finished the best tour.
+// Whether the latest finished flight beat its village's best fee, and finished the best tour.
 pub var is_best_fee = false
 pub var is_best_tour = false
 
@@ -47,7 +49,7 @@ live engine_speed = @flight.plane.speed.round()
 
 live engine_loudness = if @phase != :flying or @is_waiting {
   0.0
-} else if @flight.trail == :wash {
+} else if @flight.trail == :scrub {
   0.09
 } else {
   0.04
@@ -75,7 +77,7 @@ pub fn show_briefing() {
 }
 
 fn start_display(village: Village) {
-  @phase = :menu
+  @phase = :preflight
   @flight = new_flight(village)
   @autopilot = Autopilot()
   for _ in 0..display_head_start { @flight.tick(@autopilot.controls(@flight)) }
@@ -102,22 +104,22 @@ pub fn resume() {
 pub fn land_now() {
   if not @is_in_flight or not @flight.can_land() { return }
   @flight.land_early()
-  land()
+  finish()
 }
 
 pub fn advance(seconds: F64) {
   if @phase == :paused or @is_waiting { return }
-  if @phase == :landed { @seconds_cheered += seconds }
+  if @phase == :finished { @seconds_cheered += seconds }
   @spare_seconds += seconds
   while @spare_seconds >= tick_seconds {
     @spare_seconds -= tick_seconds
-    if @phase == :menu { tick_display() } else { tick_flight() }
+    if @phase == :preflight { tick_display() } else { tick_flight() }
   }
 }
 
 // Skips to a moment of the last screen that's fit to be kept as a still picture.
 pub fn let_cheer_settle() {
-  if @phase == :landed and @seconds_cheered < settling_seconds { advance(settling_seconds) }
+  if @phase == :finished and @seconds_cheered < seconds_until_still { advance(seconds_until_still) }
 }
 
 fn tick_flight() {
@@ -129,11 +131,11 @@ fn tick_flight() {
     sound.jingle_coins()
   }
 
-  if @phase == :flying and @flight.is_over() { land() }
+  if @phase == :flying and @flight.is_over() { finish() }
 }
 
-fn land() {
-  @phase = :landed
+fn finish() {
+  @phase = :finished
   @seconds_cheered = 0.0
   @is_best_fee = logbook.record(@flight.village, earned_by(@flight).size, @flight.fee.total())
   if edit @tour is some(tour) { tour.add(@flight) }

@@ -3,7 +3,7 @@ import ./rules/flight { Controls, Trail }
 import ./rules/plane { Plane, Stick }
 import ./rules/vector { Vector }
 
-pub type Command = pull | push | roll | smoke | wash
+pub type Command = pull | push | roll | smoke | scrub
 
 // Keys go by their place on the keyboard, so neither its layout nor Shift changes them.
 pub table command_for(code: Str) -> Command? {
@@ -11,7 +11,7 @@ pub table command_for(code: Str) -> Command? {
   "ArrowDown" or "KeyS"                 => :push
   "ArrowLeft" or "ArrowRight" or "KeyA" or "KeyD" => :roll
   "Space"                               => :smoke
-  "KeyX" or "ShiftLeft" or "ShiftRight" => :wash
+  "KeyX" or "ShiftLeft" or "ShiftRight" => :scrub
   else                                  => none
 }
 
@@ -76,7 +76,7 @@ fn pull_from_keys() -> F64 {
 }
 
 fn chosen_trail() -> Trail {
-  if is_held(:wash) or is_lever_held(:wash) or @mouse_trail == :wash { return :wash }
+  if is_held(:scrub) or is_lever_held(:scrub) or @mouse_trail == :scrub { return :scrub }
   if is_held(:smoke) or is_lever_held(:smoke) or @mouse_trail == :smoke { return :smoke }
   :clear
 }

@@ -40,7 +40,7 @@ fn Logbook.add_tour(edit self, total: Int) -> Bool {
 
 live saved = storage.slot("logbook", Logbook {})
 
-pub fn best_at(village: Village) -> Int { @saved.value.rosettes_at(village) }
+pub fn best_rosettes_at(village: Village) -> Int { @saved.value.rosettes_at(village) }
 
 // This is 0 until a flight there has earned something.
 pub fn best_fee_at(village: Village) -> Int { @saved.value.fee_at(village) }

@@ -25,7 +25,7 @@ fn hear(event: browser.PointerEvent) {
   }
 
   if game.phase != :flying { return }
-  input.set_mouse_trail(if is_right_down { :wash } else { @left_trail })
+  input.set_mouse_trail(if is_right_down { :scrub } else { @left_trail })
 
   // The sky takes a mouse that's scrubbing, so that it steers wherever it was pressed.
   if is_right_down {

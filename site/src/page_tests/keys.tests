@@ -88,8 +88,8 @@ test "a key that's held down does just what one press of it does" {
     ("Fly on", "escape", "flying"),
     ("Fly on", "enter", "flying"),
     ("Fly on", "space", "flying"),
-    ("Villages", "enter", "menu"),
-    ("Villages", "space", "menu"),
+    ("Villages", "enter", "preflight"),
+    ("Villages", "space", "preflight"),
   ] {
     // A key that toggled on every repeat would be right after an even number of them.
     for repeats in 1..=2 {
@@ -102,7 +102,7 @@ test "a key that's held down does just what one press of it does" {
       expect tab.attribute(css("main"), "class") == "at-{screen} light"
 
       if screen == "flying" { tab.click("Pause") }
-      if screen != "menu" { tab.click("Villages") }
+      if screen != "preflight" { tab.click("Villages") }
     }
   }
 }

@@ -37,7 +37,7 @@ pub fn Autopilot.controls(edit self, flight: Flight) -> Controls {
 // Takes on whichever job starts nearest.
 fn Autopilot.plan(edit self, flight: Flight) {
   (smoke, leader) = (flight.smoke.places(), flight.leader())
-  routes = routes_along(runs_to_scrub(smoke, dots_of(leader)), :wash)
+  routes = routes_along(runs_to_scrub(smoke, dots_of(leader)), :scrub)
     + routes_along(runs_to_write(smoke, strokes_of(leader)), :smoke)
 
   @route = routes.min_by(route => route[0].place.distance_to(flight.plane.position)) else []

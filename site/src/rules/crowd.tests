@@ -106,7 +106,7 @@ test "beside a stray puff, an R is an R until its leg is scrubbed" {
   var smoke = Smoke { puffs: places.map(place => Puff { position: place, color: 0 }) }
   expect initial_read(smoke.places(), :bramble) == "R"
   for step in 0..=10 {
-    smoke.wash(Vector(-5.0, 48.0).toward(Vector(91.0, 154.0), F64(step) / 10.0), Vector {})
+    smoke.scrub(Vector(-5.0, 48.0).toward(Vector(91.0, 154.0), F64(step) / 10.0), Vector {})
   }
 
   expect initial_read(smoke.places(), :bramble) == "P"

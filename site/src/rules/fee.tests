@@ -81,7 +81,7 @@ test "once time is up, the fee doesn't move" {
   expect fee.latest_wages > 0 and fee.cheer > 0 and flight.fee == fee
 }
 
-// A plain model, from the ticket's words. It has the leader after each box, the reading at the end
+// A plain model of "The fee" in README.md. It has the leader after each box, the reading at the end
 // of each second that was flown, and a reading of the smoke as it was left. It gives each box's
 // wages and scoop, and then the cheer.
 fn modeled(leaders: [Candidate], readings: [Reading], as_left: Reading) -> (List<Row>, Int) {

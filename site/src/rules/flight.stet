@@ -16,7 +16,7 @@ import ./writing_area { is_in_writing_area }
 const ticks_between_readings = 30
 
 // What the plane is doing to the sky that it passes through.
-pub type Trail = clear | smoke | wash
+pub type Trail = clear | smoke | scrub
 
 pub data Controls { stick: Stick = Stick {}, trail: Trail = :clear }
 
@@ -161,7 +161,7 @@ pub fn Flight.tick(edit self, controls: Controls) {
     trailed = match controls.trail {
       :clear => puffs
       :smoke => puffs + (old @smoke).puffs_up_to(@plane.tail(), old @count.leader())
-      :wash => puffs.filter(puff => not puff.is_in_wash(@plane.position))
+      :scrub => puffs.filter(puff => not puff.is_in_wash(@plane.position))
     }
 
     blown = trailed.map(puff => puff.drifted(@village.wind, old @count.seconds_flown()))
@@ -182,7 +182,7 @@ pub fn Flight.tick(edit self, controls: Controls) {
 
   // A pilot never loses a puff, unless it's scrubbed or blown out of the writing area.
   claim old @is_over() or every puff in old @smoke.puffs {
-    is_scrubbed = controls.trail == :wash and puff.is_in_wash(@plane.position)
+    is_scrubbed = controls.trail == :scrub and puff.is_in_wash(@plane.position)
     blown = puff.drifted(@village.wind, old @count.seconds_flown())
     is_kept = any kept in @smoke.puffs { identical(kept, blown) }
     is_kept or is_scrubbed or not is_in_writing_area(blown.position)
@@ -237,7 +237,7 @@ pub fn Flight.tick(edit self, controls: Controls) {
   prove identical(@smoke.puffs, match controls.trail {
     :clear => old @smoke.puffs
     :smoke => old @smoke.puffs + (old @smoke).puffs_up_to(@plane.tail(), old @count.leader())
-    :wash => (old @smoke.puffs).filter(puff => not puff.is_in_wash(@plane.position))
+    :scrub => (old @smoke.puffs).filter(puff => not puff.is_in_wash(@plane.position))
   })
 
   @smoke.drift(@village.wind, @count.seconds_flown())
@@ -302,12 +302,12 @@ fn pay(edit fee: Fee, count: Count, reading: Reading) {
 
 fn leave_trail(edit smoke: Smoke, plane: Plane, trail: Trail, color: Candidate) {
   claim every puff in old smoke.puffs {
-    is_scrubbed = trail == :wash and puff.is_in_wash(plane.position)
+    is_scrubbed = trail == :scrub and puff.is_in_wash(plane.position)
     is_scrubbed or any kept in smoke.puffs { identical(kept, puff) }
   }
 
   if trail == :smoke { smoke.write_to(plane.tail(), color) } else { smoke.end_stroke() }
-  if trail == :wash { smoke.wash(plane.position, plane.velocity() * -0.6) }
+  if trail == :scrub { smoke.scrub(plane.position, plane.velocity() * -0.6) }
 }
 
 // A plane that keeps heading for this circles the letter at a safe distance.

@@ -18,11 +18,11 @@ test "smoke has the color of whoever led when it was laid" {
   expect flight.smoke.puffs[early..].all(puff => puff.color == flight.count.leader())
 }
 
-test "a loop flown again with the wash on is scrubbed out" {
+test "a loop flown again with Scrub held is scrubbed out" {
   var flight = Flight(:puddle, 1)
   fly(edit flight, 1, :smoke)
   expect flight.crowds_pick() is not none
-  fly(edit flight, 3, :wash)
+  fly(edit flight, 3, :scrub)
   expect flight.smoke.puffs.is_empty() and flight.crowds_pick() is none
 }
 

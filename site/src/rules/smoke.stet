@@ -9,7 +9,7 @@ pub const wash_radius = 46.0
 pub const wisp_seconds = 0.6
 
 // Fresh smoke holds its place, and takes this long to give in to the wind.
-const settling_seconds = 12.0
+const seconds_to_loosen = 12.0
 
 // A puff has the color of whoever led when it was laid. Its number gives it a look of its own.
 pub data Puff { position: Vector, color: Candidate, number: Int = 0, age: F64 = 0.0 }
@@ -70,7 +70,7 @@ pub fn Smoke.puffs_up_to(self, place: Vector, color: Candidate) -> List<Puff> {
 
 pub fn Smoke.end_stroke(edit self) { @stroke_end = none }
 
-pub fn Smoke.wash(edit self, propeller: Vector, blast: Vector) {
+pub fn Smoke.scrub(edit self, propeller: Vector, blast: Vector) {
   // The wash takes all the smoke in its reach, and leaves the rest just as it was.
   claim identical(@puffs, (old @puffs).filter(puff => not puff.is_in_wash(propeller)))
 
@@ -114,7 +114,7 @@ pub fn Puff.drifted(self, wind: F64, seconds_flown: F64) -> Puff {
   claim result.color == @color and result.number == @number
 
   age = @age + tick_seconds
-  looseness = min(1.0, age / settling_seconds)
+  looseness = min(1.0, age / seconds_to_loosen)
   step = current_at(@position, seconds_flown) * (wind * looseness * tick_seconds)
   Puff { ..self, position: @position + step, age }
 }

@@ -29,7 +29,7 @@ test "wind bends an old line, and hardly touches a new one" {
 test "the wash cuts a gap as wide as its reach, and the wisps soon fade" {
   var smoke = Smoke {}
   write(edit smoke, Vector(0.0, 0.0), Vector(120.0, 0.0))
-  smoke.wash(Vector(63.0, 0.0), Vector {})
+  smoke.scrub(Vector(63.0, 0.0), Vector {})
   expect smoke.places().map(place => place.x.round()) == [7.0, 14.0, 112.0, 119.0]
   expect smoke.wisps.size == 13
   for _ in 0..40 { smoke.fade_wisps() }

@@ -25,7 +25,7 @@ test "the wash reaches every part of the area, right into its corners" {
   var plane = Plane {}, smoke = Smoke { puffs: [Puff { position: place, color: 0 }] }
   for _ in 0..10 * 60 {
     plane.tick(plane.stick_toward(place))
-    smoke.wash(plane.position, Vector {})
+    smoke.scrub(plane.position, Vector {})
   }
 
   expect smoke.puffs.is_empty()

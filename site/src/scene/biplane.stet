@@ -9,7 +9,7 @@ const red = "#e8402f"
 
 pub fn draw_plane(pen: Pen, plane: Plane, trail: Trail, seconds: F64) {
   placed(pen, plane.position.x, plane.position.y, () => {
-    if trail == :wash { draw_wash(pen, seconds) }
+    if trail == :scrub { draw_wash(pen, seconds) }
     if plane.is_stalled { lettering(pen, cream, 24, "Stall!", 0.0, -44.0) }
     pen.rotate(plane.heading)
     pen.scale(1.2, 1.2)

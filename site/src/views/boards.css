@@ -76,6 +76,6 @@ li {
 
 /* Under the finished letter, or beside it in a short window, there's only room for the figures. */
 @media (max-aspect-ratio: 1), (max-height: 420px) {
-  :global(.at-landed) :is(header, .note) { display: none }
-  :global(.at-landed) .board { padding: 0.5em }
+  :global(.at-finished) :is(header, .note) { display: none }
+  :global(.at-finished) .board { padding: 0.5em }
 }

@@ -19,7 +19,7 @@ pub view Cockpit() {
 
   <div class="cockpit">
     <Lever trail={:smoke} label="Smoke" hint="Left button or Space"/>
-    <Lever trail={:wash} label="Scrub" hint="Right button or X"/>
+    <Lever trail={:scrub} label="Scrub" hint="Right button or X"/>
     <p class="airspeed" class.stalled={game.flight.plane.is_stalled}>
       <strong id="knots">{@knots.to_fixed(0)}</strong>
       " knots"

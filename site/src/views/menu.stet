@@ -59,7 +59,7 @@ view VillageButton(village: Village, is_chosen: Bool) {
   <button class="plain village" aria-pressed={is_chosen} on.click={game.show_menu(village)}>
     <span>
       <strong>{village.title}</strong>
-      <small><Best rosettes={logbook.best_at(village)}/>{village.weather}</small>
+      <small><Best rosettes={logbook.best_rosettes_at(village)}/>{village.weather}</small>
       if @best_fee > 0 {
         <small class="best-fee">"Best fee {@best_fee.with_commas()}"</small>
       }

@@ -29,7 +29,7 @@ pub view Sky() {
   ></canvas>
 
   // The page's grid gives this whatever room the panels leave.
-  if game.phase != :menu { <div id="clearing"></div> }
+  if game.phase != :preflight { <div id="clearing"></div> }
 }
 
 fn measure_camera() -> Camera? {
