@@ -1,5 +1,5 @@
 // The specks of stray smoke that the crowd looks past.
-import ./guide { runs_of }
+import ./runs { runs_of }
 import ./vector { Vector }
 
 // Any longer run of puffs is a stroke. The guide's shortest takes 24.

@@ -21,6 +21,8 @@ pub fn Rosette.goal(self) -> Text {
   }
 }
 
+pub fn boxes_toward_crier(flight: Flight) -> Int { flight.bulletins.count(was_right => was_right) }
+
 pub fn Rosette.is_earned(self, flight: Flight) -> Bool {
   spec is_winner_cheered = flight.crowds_pick() == flight.leader()
   spec winners_match = likeness(flight.smoke.places(), dots_of(flight.leader()))
@@ -34,7 +36,7 @@ pub fn Rosette.is_earned(self, flight: Flight) -> Bool {
 
   match self {
     :true_result => flight.is_read_right()
-    :town_crier => flight.bulletins.count(was_right => was_right) >= bulletins_needed
+    :town_crier => boxes_toward_crier(flight) >= bulletins_needed
     :copperplate =>
       flight.is_read_right() and flight.reading.matches[flight.count.leader()] >= match_needed
   }

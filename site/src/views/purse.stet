@@ -1,12 +1,12 @@
 // What the flight has earned so far, and what it's about to.
 import ../game
-import ../rules/rosettes { bulletins_needed }
+import ../rules/rosettes { Rosette, boxes_toward_crier, bulletins_needed }
 
 pub view Purse() {
   live fee = game.flight.fee
   live is_scoop_won = @fee.latest_row().scoop > 0
-  live bulletins = game.flight.bulletins.count(was_right => was_right)
-  live is_crier = @bulletins >= bulletins_needed
+  live boxes = boxes_toward_crier(game.flight)
+  live is_crier = Rosette.town_crier.is_earned(game.flight)
 
   <section class="purse paper" aria-label="The pay">
     <p>
@@ -33,7 +33,7 @@ pub view Purse() {
     <p>
       <small>"Town crier"</small>
       <strong id="crier" class.success={@is_crier}>
-        if @is_crier { "{@bulletins} boxes" } else { "{@bulletins} of {bulletins_needed}" }
+        if @is_crier { "{@boxes} boxes" } else { "{@boxes} of {bulletins_needed}" }
       </strong>
     </p>
     <span class="sr-only" role="status">
