@@ -1,15 +1,4 @@
-import ./villages { Village }
-
-// A whole flight, in which the pilot lets go of the controls after a while.
-pub fn flown(village: Village, seed: Int, piloted_seconds: Int = 90) -> Flight {
-  var flight = Flight(village, seed), pilot = Autopilot()
-  while not flight.is_over() {
-    is_piloted = flight.count.ticks_flown < piloted_seconds * 60
-    flight.tick(if is_piloted { pilot.controls(flight) } else { Controls {} })
-  }
-
-  flight
-}
+import ./sample_flights { flown }
 
 test "a pilot who keeps up with the count gets the winner cheered" {
   expect flown(:puddle, each(0..4)).is_read_right()

@@ -1,6 +1,7 @@
-import ./autopilot { Autopilot, flown }
+import ./autopilot { Autopilot }
 import ./crowd { read_sky }
-import ./flight { Controls, Flight, landed, straight_line }
+import ./flight { Controls, Flight }
+import ./sample_flights { flown, landed, straight_line }
 import ./villages { Village }
 
 const cow: Candidate = 0

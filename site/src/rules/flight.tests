@@ -1,5 +1,9 @@
+import ./sample_flights { straight_line }
 import ./smoke { Puff }
 import ./ticks { tick_seconds }
+
+// Only this module may write a flight's smoke.
+pub fn replace_smoke(edit flight: Flight, take puffs: List<Puff>) { flight.smoke.puffs = puffs }
 
 fn fly(edit flight: Flight, seconds: Int, trail: Trail) {
   for _ in 0..seconds * 60 { flight.tick(Controls { stick: Stick { pull: 1.0 }, trail }) }
@@ -96,16 +100,6 @@ test "puffs are laid just behind the plane, one for each 7 that it flies with Sm
   }
 }
 
-// A flight with no steering, and with Smoke held for the first six seconds.
-pub fn straight_line(village: Village, seed: Int, seconds: Int = 90) -> Flight {
-  var flight = Flight(village, seed)
-  while not flight.is_over() and flight.count.ticks_flown < seconds * 60 {
-    flight.tick(Controls { trail: if flight.count.ticks_flown < 6 * 60 { :smoke } else { :clear } })
-  }
-
-  flight
-}
-
 test "in Upper Bramble, a straight line is a guess at every box, even when it's the leader's" {
   matches = [15, 30, 45, 60].map(
     seconds => straight_line(:bramble, 1, seconds: seconds).reading.matches.max() else 0
@@ -121,44 +115,4 @@ test "a box counts at exactly 40%, and not at 31% with the same leader" {
   expect second.crowds_pick() == :hen and second.reading.matches[0] == 40
   expect third.crowds_pick() == :hen and third.reading.matches[0] == 31
   expect third.bulletins == [true, false]
-}
-
-// A letter over Little Puddle, with just enough of a gap in it to be picked at this match.
-fn sky_read_as(pick: Candidate, percent: Int) -> List<Puff> {
-  dots = dots_of(mascots_of(:puddle)[pick])
-  for start in 0..dots.size by 10 {
-    for end in start..dots.size {
-      places = dots[..start] + dots[end..]
-      reading = read_sky(places, :puddle)
-      if reading.pick == pick and reading.matches[pick] == percent {
-        return places.map(position => Puff { position, color: pick })
-      }
-    }
-  }
-
-  panic("no gap gives that match")
-}
-
-// Cow leads after boxes 1 and 2, Owl after 3 and 4, and Goose after 5. The sky is empty for ten
-// seconds, and is then a C at 85%, from second 40 an O at 79%, and from second 71 a G at 90%.
-pub fn staged_flight(ticks: Int) -> Flight {
-  (c, o, g) = (sky_read_as(0, 85), sky_read_as(1, 79), sky_read_as(2, 90))
-  var flight = Flight(:puddle, 6)
-  for tick in 0..ticks {
-    flight.smoke.puffs = match tick / 60 + 1 {
-      1..=10 => []
-      11..=39 => c
-      40..=70 => o
-      else => g
-    }
-
-    flight.tick(Controls {})
-  }
-
-  flight
-}
-
-pub fn landed(take flight: Flight) -> Flight {
-  flight.land_early()
-  flight
 }

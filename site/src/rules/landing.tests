@@ -1,6 +1,7 @@
 // Landing before time is up.
-import ./flight { Controls, Flight, Trail, landed, staged_flight, straight_line }
+import ./flight { Controls, Flight, Trail }
 import ./rosettes { earned_by }
+import ./sample_flights { landed, staged_flight, straight_line }
 import ./tour { Tour, rank_for }
 
 test "landing with 12 s on the clock keeps the wages and the scoop, and adds the cheer" {

@@ -1,5 +1,5 @@
-import ./autopilot { flown }
-import ./flight { Controls, landed, staged_flight, straight_line }
+import ./flight { Controls }
+import ./sample_flights { flown, landed, staged_flight, straight_line }
 
 // In this election, the leaders have 34, 72, 96, 119 and 143 votes: Owl twice, Unicorn, Goose
 // twice.

@@ -1,5 +1,4 @@
-import ./autopilot { flown }
-import ./flight { straight_line }
+import ./sample_flights { flown, straight_line }
 import ./villages { Village }
 
 test "a clean, timely flight earns all three rosettes" {

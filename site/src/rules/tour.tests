@@ -1,5 +1,4 @@
-import ./autopilot { flown }
-import ./flight { straight_line }
+import ./sample_flights { flown, straight_line }
 
 test rank_for {
   0    => "Puddle Jumper"
