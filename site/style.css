@@ -70,6 +70,7 @@ main :is(small, kbd) { font-size: 0.85em }
 
 dialog.paper { display: grid; gap: 1em }
 
+/* The menu and a tour's briefings are both posters. */
 .poster {
   grid-area: 1 / 1 / -1 / -1;
   display: grid;
@@ -81,6 +82,8 @@ dialog.paper { display: grid; gap: 1em }
 }
 
 .poster > div { display: grid; gap: inherit; align-content: start }
+.poster .terms { text-align: center; font-size: 0.9em }
+.poster .choices { display: grid; grid-template-columns: 1fr auto auto; gap: 0.4em }
 .poster .primary { min-height: 2.7em; font-weight: bold }
 
 .kicker {

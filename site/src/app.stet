@@ -3,9 +3,10 @@ import ./input
 import ./mouse_buttons
 import ./views/boards { Announcement, CountBoard, CrowdBoard }
 import ./views/briefing { Briefing }
-import ./views/cockpit { Cockpit, PauseDialog }
+import ./views/cockpit { Cockpit }
 import ./views/gazette { Gazette }
 import ./views/menu { Menu }
+import ./views/pause { PauseDialog }
 import ./views/purse { Purse }
 import ./views/sky { Sky }
 import ./views/slip { SlipBoard }

@@ -2,8 +2,10 @@
 import ../game
 import ../rules/tour { Tour }
 import ../rules/villages { Village }
+import ./give_up { GiveUp }
 import ./goals { Goals }
-import ./menu { HowToFly, Terms }
+import ./how_to_fly { HowToFly }
+import ./terms { Terms }
 
 pub view Briefing(tour: Tour) {
   live village = game.flight.village
@@ -26,8 +28,4 @@ pub view Briefing(tour: Tour) {
       </div>
     </div>
   </section>
-}
-
-pub view GiveUp() {
-  <button on.click={game.show_menu(game.flight.village)}>"Give up the tour"</button>
 }

@@ -1,14 +1,10 @@
 // The controls that are on screen during a flight.
 import browser
 import icons { Icon }
-import widgets/dialog { Dialog }
 import ../game
 import ../input
 import ../rules/flight { Trail }
 import ../sound
-import ./briefing { GiveUp }
-import ./goals { Goals }
-import ./menu { HowToFly }
 import ./sky { is_mouse }
 
 // This makes the cruising speed one that suits a biplane.
@@ -80,37 +76,4 @@ fn is_lifted_inside(handle: EventHandle) -> Bool {
   event.changed_touches.any(touch => {
     box.left <= touch.client_x <= box.right and box.top <= touch.client_y <= box.bottom
   })
-}
-
-// A key that's pressed in a dialog never reaches the page's own handler.
-fn press_key_in_pause(event: KeyEvent) {
-  input.ignore_repeat(event)
-  if input.asks_to_land(event) {
-    event.prevent_default()
-    game.land_now()
-  }
-}
-
-pub view PauseDialog() {
-  <Dialog
-    class="paper"
-    aria-label="Paused"
-    on.close={game.resume()}
-    on.keydown={press_key_in_pause(event)}
-  >
-    <h2>"Paused"</h2>
-    <HowToFly/>
-    if not game.flight.can_land() { <p class="muted">"You can land once the last box is in."</p> }
-    <div class="row">
-      <button class="primary" autofocus on.click={game.resume()}>"Fly on"</button>
-      <button disabled={not game.flight.can_land()} on.click={game.land_now()}>"Land now"</button>
-      if game.tour is none {
-        <button on.click={game.take_off(game.flight.village)}>"Start again"</button>
-        <button on.click={game.show_menu(game.flight.village)}>"Villages"</button>
-      } else {
-        <GiveUp/>
-      }
-      <Goals/>
-    </div>
-  </Dialog>
 }

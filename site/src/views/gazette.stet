@@ -6,7 +6,7 @@ import ../rules/news { landing_note, report }
 import ../rules/rosettes { Rosette }
 import ../rules/tour { Tour, rank_for }
 import ../rules/villages { Village }
-import ./briefing { GiveUp }
+import ./give_up { GiveUp }
 import ./goals { Goals }
 import ./slip { SlipButton }
 

@@ -28,9 +28,3 @@ h1 em {
 .best { display: flex; font-size: 1.15em }
 .best-fee { font-weight: bold; line-height: 1.1; color: var(--ink) }
 .faces { display: flex; gap: 0.15em }
-.terms { text-align: center; font-size: 0.9em }
-.choices { display: grid; grid-template-columns: 1fr auto auto; gap: 0.4em }
-
-.how { display: grid; grid-template-columns: 1fr; gap: 0.45em; font-size: 0.87em }
-.how > div { display: grid; grid-template-columns: 3.8em 1fr }
-.how dt { font-weight: bold; color: var(--ink) }

@@ -6,7 +6,9 @@ import ../rules/rosettes { Rosette }
 import ../rules/tour { rank_for }
 import ../rules/villages { Village, mascots_of }
 import ./goals { Goals }
+import ./how_to_fly { HowToFly }
 import ./portrait { Portrait }
+import ./terms { Terms }
 
 pub view Menu() {
   live village = game.flight.village
@@ -45,14 +47,6 @@ pub view Menu() {
   </section>
 }
 
-pub view Terms(village: Village) {
-  <p class="terms">
-    "The last box arrives with "
-    <strong>"{village.final_seconds} seconds"</strong>
-    " of flying left."
-  </p>
-}
-
 view VillageButton(village: Village, is_chosen: Bool) {
   live best_fee = logbook.best_fee_at(village)
 
@@ -76,36 +70,4 @@ view Best(rosettes: Int) {
       <span class="rosette" class.earned={place < rosettes}><Icon name={icons.award}/></span>
     }
   </span>
-}
-
-pub view HowToFly() {
-  <dl class="how">
-    <div class="with-mouse">
-      <dt>"Mouse"</dt>
-      <dd>"Point to lead the plane. Hold the left button for smoke, or the right to scrub."</dd>
-    </div>
-    <div class="with-mouse">
-      <dt>"Keys"</dt>
-      <dd>
-        <kbd>"↑"</kbd>
-        " pull, "
-        <kbd>"↓"</kbd>
-        " push, "
-        <kbd>"←"</kbd>
-        " or "
-        <kbd>"→"</kbd>
-        " roll over."
-        <br/>
-        "Hold " <kbd>"Space"</kbd> " for smoke, " <kbd>"X"</kbd> " to scrub."
-      </dd>
-    </div>
-    <div class="with-touch">
-      <dt>"Touch"</dt>
-      <dd>"Lead the plane with one finger. Hold Smoke or Scrub with another."</dd>
-    </div>
-    <div>
-      <dt>"Tips"</dt>
-      <dd>"Write over the dots, and scrub the crosses. Long climbs stall, so dive first."</dd>
-    </div>
-  </dl>
 }
