@@ -1,6 +1,6 @@
 import ./game
-import ./input
-import ./mouse_buttons
+import ./keys
+import ./pointers
 import ./views/boards { Announcement, CountBoard, CrowdBoard }
 import ./views/briefing { Briefing }
 import ./views/cockpit { Cockpit }
@@ -21,28 +21,13 @@ task pause_when_away {
   }
 }
 
-fn press_key(event: KeyEvent) {
-  input.ignore_repeat(event)
-  if game.phase != :flying or event.ctrl or event.meta or event.alt { return }
-  if event.key == "Escape" and not event.repeat {
-    event.prevent_default()
-    game.pause()
-  } else if input.asks_to_land(event) {
-    event.prevent_default()
-    game.land_now()
-  } else if input.command_for(event.code) is not none {
-    event.prevent_default()
-    input.press_key(event.code)
-  }
-}
-
 view Page() {
   <main
     class="at-{game.phase.name} light"
     data-view={if zoom.closeup is none { "whole" } else { "zoomed" }}
-    on.keydown={press_key(event)}
-    on.keyup={input.release_key(event.code)}
-    on.mount={mouse_buttons.listen()}
+    on.keydown={keys.press(event)}
+    on.keyup={keys.release(event)}
+    on.mount={pointers.listen()}
     on.contextmenu={if game.phase == :flying { event.prevent_default() }}
   >
     <Sky/>

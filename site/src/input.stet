@@ -1,61 +1,43 @@
-// What the player is holding and pointing at, and the controls that this amounts to.
+// What the player is holding and pointing at, and the controls that this amounts to. keys.stet and
+// pointers.stet hear the browser's events, and report them here.
 import ./rules/flight { Controls, Trail }
 import ./rules/plane { Plane, Stick }
 import ./rules/vector { Vector }
 
-pub type Command = pull | push | roll | smoke | scrub
+pub type Command = pull | push | roll | trail(Trail)
 
-// Keys go by their place on the keyboard, so neither its layout nor Shift changes them.
-pub table command_for(code: Str) -> Command? {
-  "ArrowUp" or "KeyW"                   => :pull
-  "ArrowDown" or "KeyS"                 => :push
-  "ArrowLeft" or "ArrowRight" or "KeyA" or "KeyD" => :roll
-  "Space"                               => :smoke
-  "KeyX" or "ShiftLeft" or "ShiftRight" => :scrub
-  else                                  => none
-}
+// A pen counts as a finger.
+pub type Holder = key(code: Text) | finger(id: Int) | left_button | right_button
 
-var held_keys = Set<Text>()
+// All that's being held, and what each asks for.
+var held = Map<Holder, Command>()
 
-// The lever that each finger or pen is holding, by the pointer's id.
-var held_levers = Map<Int, Trail>()
-var mouse_trail = Trail.clear
+// After a pause or a take-off, the mouse's buttons ask for nothing until it's next used in flight.
+var is_mouse_heeded = false
+
 var wants_roll = false
 
 // The plane is led to this place, until a key takes over the stick.
 pub var target: Vector? = none
 
-pub fn press_key(code: Str) {
-  command = command_for(code) else return
-  if @held_keys.has(code) { return }
-  @held_keys.add(code)
+pub fn hold(holder: Holder, command: Command) {
+  if @held.get(holder) == command { return }  // A key's repeat is no new press.
+  @held[holder] = command
   if command == :roll { @wants_roll = true }
   if command is :pull | :push | :roll { @target = none }
 }
 
-// A held key's repeats would work whichever control the first press brought up, such as Fly on.
-pub fn ignore_repeat(event: KeyEvent) {
-  if event.repeat and event.key is "Escape" | "Enter" | " " { event.prevent_default() }
-}
-
-// L goes by its place too. Its repeats don't count, or a held key would land as the last box came.
-pub fn asks_to_land(event: KeyEvent) -> Bool {
-  event.code == "KeyL" and not (event.repeat or event.ctrl or event.meta or event.alt)
-}
-
-pub fn release_key(code: Str) { @held_keys.swap_remove(code) }
-pub fn hold_lever(pointer: Int, trail: Trail) { @held_levers[pointer] = trail }
-pub fn release_lever(pointer: Int) { _ = @held_levers.swap_remove(pointer) }
-pub fn set_mouse_trail(trail: Trail) { @mouse_trail = trail }
+pub fn release(holder: Holder) { _ = @held.swap_remove(holder) }
+pub fn heed_mouse() { @is_mouse_heeded = true }
 
 pub fn point_at(place: Vector) {
-  if not is_held(:pull) and not is_held(:push) { @target = place }
+  if not is_asked(:pull) and not is_asked(:push) { @target = place }
 }
 
+// The mouse's buttons stay on record, since only its press tells what the left one is for.
 pub fn let_go() {
-  @held_keys = Set<Text>()
-  @held_levers = Map<Int, Trail>()
-  @mouse_trail = :clear
+  @held.retain((holder, _) => holder.is_button())
+  @is_mouse_heeded = false
   @wants_roll = false
   @target = none
 }
@@ -72,14 +54,16 @@ pub fn take_controls(plane: Plane) -> Controls {
 }
 
 fn pull_from_keys() -> F64 {
-  (if is_held(:pull) { 1.0 } else { 0.0 }) - (if is_held(:push) { 1.0 } else { 0.0 })
+  (if is_asked(:pull) { 1.0 } else { 0.0 }) - (if is_asked(:push) { 1.0 } else { 0.0 })
 }
 
 fn chosen_trail() -> Trail {
-  if is_held(:scrub) or is_lever_held(:scrub) or @mouse_trail == :scrub { return :scrub }
-  if is_held(:smoke) or is_lever_held(:smoke) or @mouse_trail == :smoke { return :smoke }
-  :clear
+  if is_asked(:trail(:scrub)) { return :scrub }
+  if is_asked(:trail(:smoke)) { :smoke } else { :clear }
 }
 
-fn is_held(command: Command) -> Bool { @held_keys.any(code => command_for(code) == command) }
-fn is_lever_held(trail: Trail) -> Bool { @held_levers.any((_, lever) => lever == trail) }
+fn is_asked(command: Command) -> Bool {
+  @held.any((holder, asked) => asked == command and (@is_mouse_heeded or not holder.is_button()))
+}
+
+fn Holder.is_button(self) -> Bool { self is :left_button | :right_button }

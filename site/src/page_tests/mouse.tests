@@ -121,3 +121,24 @@ test "the mouse leads to the place that it's over, where the panels have squeeze
   wait(1s)
   expect numbers(tab, "#knots") == [75]
 }
+
+test "a press on a lever doesn't steer, wherever it's moved" {
+  tab = take_off()
+  point_at_middle_of(tab, "Smoke")
+  tab.pointer_down()
+  point_at_middle_of(tab, css("#clearing"))
+  wait(1s)
+  expect is_on(tab, "Smoke") and numbers(tab, "#knots") == [75]
+}
+
+test "a button that's held through a pause counts again once the mouse moves" {
+  tab = take_off()
+  point_to(tab, 0.0, 0.0)
+  tab.pointer_down()
+  for _ in 0..2 { tab.press("escape") }
+  wait(500ms)
+  expect not is_on(tab, "Smoke")
+  point_to(tab, 100.0, 0.0)
+  wait(250ms)
+  expect is_on(tab, "Smoke")
+}

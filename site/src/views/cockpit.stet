@@ -2,10 +2,8 @@
 import browser
 import icons { Icon }
 import ../game
-import ../input
 import ../rules/flight { Trail }
 import ../sound
-import ./sky { is_mouse }
 
 // This makes the cruising speed one that suits a biplane.
 const knots_per_speed = 0.5
@@ -27,8 +25,8 @@ pub view Cockpit() {
   </div>
 }
 
-// A lever works for as long as it's held. Its empty on.pointermove keeps it hearing a pointer that
-// slides off, so that it's never left on.
+// pointers.stet works a lever, by its `data-trail`. The two empty handlers make it keep a pointer
+// that slides off, which would otherwise steer.
 view Lever(trail: Trail, label: Str, hint: Str) {
   <button
     class="plain lever"
@@ -36,10 +34,8 @@ view Lever(trail: Trail, label: Str, hint: Str) {
     aria-label={label}
     aria-pressed={game.flight.trail == trail}
     data-trail={trail.name}
-    on.pointerdown={if not is_mouse(event) { input.hold_lever(event.id, trail) }}
+    on.pointerdown={}
     on.pointermove={}
-    on.pointerup={input.release_lever(event.id)}
-    on.pointercancel={input.release_lever(event.id)}
   >
     <strong>{label}</strong>
     <small class="with-mouse">{hint}</small>

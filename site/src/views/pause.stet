@@ -1,26 +1,13 @@
 import widgets/dialog { Dialog }
 import ../game
-import ../input
+import ../keys
 import ./give_up { GiveUp }
 import ./goals { Goals }
 import ./how_to_fly { HowToFly }
 
-// A key that's pressed in a dialog never reaches the page's own handler.
-fn press_key_in_pause(event: KeyEvent) {
-  input.ignore_repeat(event)
-  if input.asks_to_land(event) {
-    event.prevent_default()
-    game.land_now()
-  }
-}
-
+// A key that's pressed in a dialog never reaches the page's own handler, so this passes it on.
 pub view PauseDialog() {
-  <Dialog
-    class="paper"
-    aria-label="Paused"
-    on.close={game.resume()}
-    on.keydown={press_key_in_pause(event)}
-  >
+  <Dialog class="paper" aria-label="Paused" on.close={game.resume()} on.keydown={keys.press(event)}>
     <h2>"Paused"</h2>
     <HowToFly/>
     if not game.flight.can_land() { <p class="muted">"You can land once the last box is in."</p> }

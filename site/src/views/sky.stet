@@ -3,6 +3,7 @@ import browser
 import page { Rect }
 import ../game
 import ../input
+import ../pointers
 import ../scene/camera { Camera }
 import ../scene/picture { Art, Frame, paint }
 
@@ -14,8 +15,8 @@ pub view Sky() {
   <div
     id="surround"
     data-trail="smoke"
-    on.pointerdown={if is_mouse(event) { steer_toward(event) }}
-    on.pointermove={if is_mouse(event) { steer_toward(event) }}
+    on.pointerdown={steer_by_mouse(event)}
+    on.pointermove={steer_by_mouse(event)}
   ></div>
   <canvas
     id="sky"
@@ -42,7 +43,10 @@ fn rect_over_sky(selector: Str) -> Rect? {
   Rect { ..rect, x: rect.x - sky.x, y: rect.y - sky.y }
 }
 
-pub fn is_mouse(event: PointerEvent) -> Bool { not event.touch and not event.pen }
+fn steer_by_mouse(event: PointerEvent) {
+  pointer = browser.event_of(event.handle)?.as<browser.PointerEvent>() else return
+  if pointers.is_mouse(pointer) { steer_toward(event) }
+}
 
 fn steer_toward(event: PointerEvent) {
   if game.is_waiting { return }  // These are the fingers of a pinch.
