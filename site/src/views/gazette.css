@@ -1,23 +1,37 @@
+/* Every window gets the rules up to "Size". It then gets just one of the four sizes, and one of the
+   three shapes. A window is upright unless it's wider than it's tall.
+
+   Window      Height     Size            Shape
+   upright     741 up     large upright   upright
+   upright     641-740    small           upright
+   upright     to 640     smallest        upright
+   sideways    580 up     large sideways  roomy
+   sideways    481-579    small           cramped, or roomy from 921 wide
+   sideways    421-480    small           cramped
+   sideways    to 420     smallest        cramped */
+
 .gazette {
   grid-area: gazette;
   display: grid;
-  gap: 0.75em;
+  gap: var(--spread);
   max-height: 100%;
-  padding: 1.1em;
+  padding: var(--edges);
   overflow-y: auto;
 }
 
-.kicker { padding-bottom: 0.5em; border-bottom: 4px double var(--ink); text-align: center }
-h1 { font-size: 2.2em; line-height: 1.05; text-align: center; outline: none }
+.kicker { padding-bottom: var(--masthead); border-bottom: 4px double var(--ink); text-align: center }
+h1 { font-size: var(--headline); line-height: 1.05; text-align: center; outline: none }
 #landing { font-size: 0.9em; font-style: italic; text-align: center }
 
-.rosettes { display: grid; gap: 0.5em; padding-top: 0.7em; border-top: 1px solid var(--rule) }
-.rosettes li { display: flex; align-items: center; gap: 0.5em; line-height: 1.2 }
-.rosettes small { display: block; color: var(--faded-ink) }
+.rosettes { border-top: 1px solid var(--rule) }
+.rosettes li { display: flex; align-items: center; line-height: 1.2 }
 .rosette { font-size: 2em }
 
+/* A rosette's goal is left to the Goals button, unless the shape is roomy. */
+.rosettes small { display: none; color: var(--faded-ink) }
+
 .takings { line-height: 1.2; text-align: center }
-.takings strong { font-size: 1.25em }
+.takings strong { font-size: var(--takings) }
 
 mark {
   padding: 0.1em 0.4em;
@@ -30,61 +44,63 @@ mark {
 }
 
 .tour { display: grid; gap: 0.15em; padding-top: 0.4em; border-top: 1px solid var(--rule) }
-.tour ol { justify-self: center; width: min(100%, 12em); line-height: 1.2 }
+.tour ol { justify-self: center; line-height: 1.2 }
 .tour li { display: flex; justify-content: space-between; font-variant-numeric: tabular-nums }
 .rank { font-family: var(--font-heading); color: var(--primary) }
 
-/* A tour's figures take the room of the rosettes' goals. */
-.touring .rosettes small { display: none }
-
 /* The buttons stay in view while the rest of the paper scrolls. */
-.choices {
-  position: sticky;
-  bottom: 0;
-  display: flex;
-  flex-wrap: wrap;
-  gap: 0.4em;
-  background: var(--paper);
-  box-shadow: 0 0.8em 0 1.1em var(--paper);
-}
-
+.choices { position: sticky; bottom: 0; display: flex; flex-wrap: wrap; gap: 0.4em; background: var(--paper) }
 .choices > div { flex: 1 1 auto; display: flex; gap: inherit }
 .choices > div > :global(button) { flex: 1 1 auto; padding: 0.2em 0.4em; line-height: 1.1; white-space: normal }
 
-@media (max-aspect-ratio: 1) {
-  .gazette { gap: 0.5em }
-  h1 { font-size: 1.8em }
-  .tour ol { display: flex; justify-content: space-around; width: min(100%, 30em) }
-  .tour li { flex-direction: column; align-items: center }
+/* Size: large sideways. */
+@media (orientation: landscape) and (height > 579px) {
+  .gazette { --spread: 0.75em; --edges: 1.1em; --masthead: 0.5em; --headline: 2.2em; --takings: 1.25em }
+  .choices { box-shadow: 0 0.8em 0 1.1em var(--paper) }
 }
 
-/* Where there's no room for the goals, they're left to the Goals button. */
-@media (max-aspect-ratio: 1), (max-height: 480px), (max-height: 579px) and (max-width: 920px) {
-  .rosettes { display: flex; justify-content: space-around; gap: 0.2em; padding-top: 0.4em }
-  .rosettes li { gap: 0.2em; font-size: 0.9em; white-space: nowrap }
-  .rosettes small { display: none }
+/* Size: large upright. */
+@media (orientation: portrait) and (height > 740px) {
+  .gazette { --spread: 0.5em; --edges: 1.1em; --masthead: 0.5em; --headline: 1.8em; --takings: 1.25em }
+  .choices { box-shadow: 0 0.8em 0 1.1em var(--paper) }
 }
 
-@media (orientation: landscape) and ((max-height: 480px) or ((max-height: 579px) and (max-width: 920px))) {
-  .rosettes li { flex-direction: column; gap: 0; font-size: 0.8em }
-}
-
-/* In a small window, all of the paper still has to show at once. */
-@media (max-height: 579px), (max-aspect-ratio: 1) and (max-height: 740px) {
-  .gazette { gap: 0.35em; padding: 0.7em; line-height: 1.2 }
-  .kicker { padding-bottom: 0.2em }
-  h1 { font-size: 1.5em }
-  .choices { box-shadow: none }
+/* Size: small. All of the paper has to show at once. */
+@media (orientation: landscape) and (420px < height <= 579px), (orientation: portrait) and (640px < height <= 740px) {
+  .gazette { --spread: 0.35em; --edges: 0.7em; --masthead: 0.2em; --headline: 1.5em; --takings: 1.25em }
+  .gazette { line-height: 1.2 }
   .choices > div > :global(button) { min-height: 3.2em }
 }
 
-/* On a small phone, the story is set smaller, and gives way to a finished tour's figures. */
-@media (max-height: 420px), (max-aspect-ratio: 1) and (max-height: 640px) {
+/* Size: smallest. A crowded paper closes up, and the story gives way to a finished tour's figures. */
+@media (orientation: landscape) and (height <= 420px), (orientation: portrait) and (height <= 640px) {
+  .gazette:not(.crowded) { --spread: 0.35em; --edges: 0.7em; --masthead: 0.2em; --headline: 1.5em; --takings: 1.25em }
+  .gazette.crowded { --spread: 0.2em; --edges: 0.5em 0.7em; --masthead: 0.2em; --headline: 1.3em; --takings: 1.1em }
+  .gazette { line-height: 1.2 }
+  .choices > div > :global(button) { min-height: 3.2em }
   #story { font-size: 0.95em }
   .ranked #story { display: none }
+}
 
-  /* A tour's paper closes up to make room for an early landing. */
-  .touring:has(#landing) { gap: 0.2em; padding-block: 0.5em }
-  .touring:has(#landing) h1 { font-size: 1.3em }
-  .touring:has(#landing) .takings strong { font-size: 1.1em }
+/* Shape: roomy. The rosettes are listed with their goals, unless a tour's figures take that room. */
+@media (orientation: landscape) and ((height > 579px) or ((height > 480px) and (width > 920px))) {
+  .rosettes { display: grid; gap: 0.5em; padding-top: 0.7em }
+  .rosettes li { gap: 0.5em }
+  .gazette:not(.touring) .rosettes small { display: block }
+  .tour ol { width: min(100%, 12em) }
+}
+
+/* Shape: cramped. The rosettes are in a row, each over its name. */
+@media (orientation: landscape) and ((height <= 480px) or ((height <= 579px) and (width <= 920px))) {
+  .rosettes { display: flex; justify-content: space-around; gap: 0.2em; padding-top: 0.4em }
+  .rosettes li { flex-direction: column; gap: 0; font-size: 0.8em; white-space: nowrap }
+  .tour ol { width: min(100%, 12em) }
+}
+
+/* Shape: upright. The rosettes are in a row, and so are a tour's fees. */
+@media (orientation: portrait) {
+  .rosettes { display: flex; justify-content: space-around; gap: 0.2em; padding-top: 0.4em }
+  .rosettes li { gap: 0.2em; font-size: 0.9em; white-space: nowrap }
+  .tour ol { display: flex; justify-content: space-around; width: min(100%, 30em) }
+  .tour li { flex-direction: column; align-items: center }
 }

@@ -17,6 +17,7 @@ pub view Gazette() {
   <article
     class="gazette paper"
     class.touring={game.tour is not none}
+    class.crowded={game.tour is not none and game.flight.has_landed_early}
     class.ranked={game.tour?.is_finished() else false}
   >
     <p class="kicker">"The {@village.title} Gazette"</p>
