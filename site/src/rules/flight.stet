@@ -7,6 +7,10 @@ import ./fee { Fee }
 import ./letters { dots_of }
 import ./likeness { likeness }
 import ./plane { Plane, Stick, is_in_sky }
+import ./promises {
+  are_bulletins_exact, cheer_for, has_clock_ticked, is_in_step, is_paid_exactly, is_read_afresh,
+  is_scoop_timed, is_smoke_exact, is_stroke_exact, trailed,
+}
 import ./smoke { Smoke }
 import ./ticks { ticks_per_second }
 import ./vector { Vector }
@@ -51,48 +55,6 @@ pub type Flight {
   claim if @has_landed_early { @fee.scoop_seconds_left == 0 } else { is_in_step(@fee, @count) }
   // However a flight ends, the fee has one cheer in it at most.
   claim @fee.cheer == if @is_over() { cheer_for(@reading, @count.leader()) } else { 0 }
-
-spec fn cheer_for(reading: Reading, winner: Candidate) -> Int {
-  percent = reading.matches[winner]
-  if reading.pick == winner and percent >= 40 { 2 * percent } else { 0 }
-}
-
-// The pay slip has a row for each opened box, and there's no cheer until time is up.
-spec fn is_in_step(fee: Fee, count: Count) -> Bool {
-  fee.rows.size == count.opened
-    and fee.latest_row().leader == count.leader()
-    and is_scoop_timed(fee, count.ticks_flown)
-    and (count.is_over() or fee.cheer == 0)
-}
-
-// An open scoop has what's left of the ten seconds after its box.
-spec fn is_scoop_timed(fee: Fee, ticks_flown: Int) -> Bool {
-  seconds_since_box = ticks_flown / ticks_per_second - 15 * (fee.rows.size - 1)
-  fee.scoop_seconds_left == if fee.awaits_new_letter() { max(0, 10 - seconds_since_box) } else { 0 }
-}
-
-// Whether a tick, which ended with this count and this reading, was paid just what it earned.
-spec fn is_paid_exactly(before: Fee, after: Fee, count: Count, reading: Reading) -> Bool {
-  (box, row) = (before.rows.size - 1, before.latest_row())
-  percent = reading.matches[row.leader]
-  is_right = reading.pick == row.leader and percent >= 40
-  has_second_ended = count.ticks_flown % ticks_per_second == 0
-  is_in_time = count.ticks_flown <= (15 * box + 10) * ticks_per_second
-
-  wages = if has_second_ended and is_right { percent / 10 } else { 0 }
-  scoop = if wages > 0 and before.awaits_new_letter() and is_in_time { 50 } else { 0 }
-  cheer = if count.is_over() and is_right { 2 * percent } else { 0 }
-
-  after.rows.size > box
-    and after.rows[..box] == before.rows[..box]
-    and after.rows[box].leader == row.leader
-    and after.rows[box].wages == row.wages + wages
-    and after.rows[box].scoop == row.scoop + scoop
-    and (every fresh in after.rows[box + 1..] { fresh.wages == 0 and fresh.scoop == 0 })
-    and after.cheer == cheer
-    and after.total() == before.total() + wages + scoop + cheer
-    and after.latest_wages == (if has_second_ended { wages } else { before.latest_wages })
-}
 
 pub fn Flight.new(village: Village, seed: Int) -> Flight {
   claim result.village == village and result.count.ticks_flown == 0
@@ -145,79 +107,29 @@ pub proof fn leader_is_clear(flight: Flight, rival: Candidate) {
 }
 
 pub fn Flight.tick(edit self, controls: Controls) {
-  claim @has_landed_early == old @has_landed_early
-  claim if @has_landed_early {
-    @count == old @count
-  } else {
-    @count.ticks_left() == max(0, old @count.ticks_left() - 1)
-  }
-
+  // The clock moves on, over the same village and election.
+  claim has_clock_ticked(old self, self) and @has_landed_early == old @has_landed_early
   claim @village == old @village and @count.boxes == old @count.boxes
 
-  // Smoke appears only while Smoke is held, behind the plane and in the leader's color. Scrub takes
-  // all that's in the plane's wash. Nothing else but the wind touches the sky.
-  claim if not old @is_over() {
-    puffs = old @smoke.puffs
-    trailed = match controls.trail {
-      :clear => puffs
-      :smoke => puffs + (old @smoke).puffs_up_to(@plane.tail(), old @count.leader())
-      :scrub => puffs.filter(puff => not puff.is_in_wash(@plane.position))
-    }
-
-    blown = trailed.map(puff => puff.drifted(@village.wind, old @count.seconds_flown()))
-    identical(@smoke.puffs, blown.filter(puff => is_in_writing_area(puff.position)))
-  }
-
-  // A stroke lasts for as long as Smoke is held, so that two are never joined up.
-  claim if not old @is_over() {
-    if controls.trail == :smoke {
-      @smoke.has_carried_on(old @smoke, @plane.tail(), old @count.leader())
-    } else {
-      @smoke.stroke_end is none
-    }
-  }
-
-  // A pilot who isn't holding Smoke never finds more of it.
-  claim controls.trail == :smoke or @smoke.puffs.size <= old @smoke.puffs.size
-
-  // A pilot never loses a puff, unless it's scrubbed or blown out of the writing area.
-  claim old @is_over() or every puff in old @smoke.puffs {
-    is_scrubbed = controls.trail == :scrub and puff.is_in_wash(@plane.position)
-    blown = puff.drifted(@village.wind, old @count.seconds_flown())
-    is_kept = any kept in @smoke.puffs { identical(kept, blown) }
-    is_kept or is_scrubbed or not is_in_writing_area(blown.position)
-  }
+  // The smoke is just what the pilot's trail and the wind make it.
+  claim old @is_over() or is_smoke_exact(old self, self, controls.trail)
+  claim old @is_over() or is_stroke_exact(old self, self, controls.trail)
 
   // The crowd reads the sky afresh twice a second.
-  claim if @count.ticks_flown % (ticks_per_second / 2) == 0 {
-    is_fair(@reading, @smoke.places(), @village)
-  }
+  claim if @count.ticks_flown % (ticks_per_second / 2) == 0 { is_read_afresh(self) }
 
-  // As each box comes, a bulletin says whether the crowd picks whoever led until then, at 40% or
-  // more.
-  claim if @count.opened == old @count.opened {
-    @bulletins == old @bulletins
-  } else {
-    leader = old @count.leader()
-    is_fair(@reading, @smoke.places(), @village)
-      and @bulletins
-        == old @bulletins + [@reading.pick == leader and @reading.matches[leader] >= 40]
-  }
-
-  // Smoke that's like no letter never brings the pilot nearer to Town crier.
+  // The bulletins are true, and smoke that's like no letter never counts toward Town crier.
+  claim are_bulletins_exact(old self, self)
   claim if @is_illegible() {
     @bulletins.count(was_right => was_right) == (old @bulletins).count(was_right => was_right)
   }
 
+  // The pay is exact. It never falls, and rises only while the smoke is the leader's letter.
   claim old @is_over() or is_paid_exactly(old @fee, @fee, @count, @reading)
-
-  // The fee never falls, and rises only while the smoke is the leader's letter: no guess, and no
-  // less like it than like any other.
   claim @fee.total() >= old @fee.total()
   claim @fee.total() == old @fee.total() or @spells(old @leader())
 
-  // Once time is up or the pilot has landed, no more flying can change the smoke, the cheer or the
-  // fee.
+  // The end is final: no more flying can change the smoke, the cheer or the fee.
   claim if old @is_over() {
     identical(@smoke.puffs, old @smoke.puffs) and @reading == old @reading and @fee == old @fee
   }
@@ -232,14 +144,6 @@ pub fn Flight.tick(edit self, controls: Controls) {
   @plane.tick(controls.stick)
   @trail = controls.trail
   leave_trail(edit @smoke, @plane, @trail, @count.leader())
-
-  // Settling the trail here spares the prover a long search through each way that a tick can end.
-  prove identical(@smoke.puffs, match controls.trail {
-    :clear => old @smoke.puffs
-    :smoke => old @smoke.puffs + (old @smoke).puffs_up_to(@plane.tail(), old @count.leader())
-    :scrub => (old @smoke.puffs).filter(puff => not puff.is_in_wash(@plane.position))
-  })
-
   @smoke.drift(@village.wind, @count.seconds_flown())
   @smoke.thin_outside_area()
 
@@ -301,10 +205,7 @@ fn pay(edit fee: Fee, count: Count, reading: Reading) {
 }
 
 fn leave_trail(edit smoke: Smoke, plane: Plane, trail: Trail, color: Candidate) {
-  claim every puff in old smoke.puffs {
-    is_scrubbed = trail == :scrub and puff.is_in_wash(plane.position)
-    is_scrubbed or any kept in smoke.puffs { identical(kept, puff) }
-  }
+  claim identical(smoke.puffs, trailed(old smoke, plane, trail, color))
 
   if trail == :smoke { smoke.write_to(plane.tail(), color) } else { smoke.end_stroke() }
   if trail == :scrub { smoke.scrub(plane.position, plane.velocity() * -0.6) }
