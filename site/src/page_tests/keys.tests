@@ -153,3 +153,16 @@ test "with Ctrl held, Space lays no smoke" {
   wait(1s)
   expect not is_on(tab, "Smoke") and tab.is_visible("The crowd sees an empty sky.")
 }
+
+test "the first letter in README.md is read as an O, even if its timing is rough" {
+  set_time_limit(2m)
+  (delay, held) = each((1s, 3s), (2s, 3500ms))
+  tab = take_off()
+  wait(delay)
+  for key in ["down", "space"] { tab.key_down(key) }
+  wait(held)
+  for key in ["down", "space"] { tab.key_up(key) }
+  wait(1s)
+  expect tab.texts(css("#reading")) == ["The crowd reads O, not C."]
+  expect 80 <= numbers(tab, ".percent")[1] <= 90
+}
