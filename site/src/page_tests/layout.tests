@@ -210,7 +210,8 @@ fn expect_outline_in_view(tab: BrowserTab) {
 
 test "on every screen, all of the writing area is in view at the first box, the last and the end" {
   set_time_limit(10m)
-  tab = take_off(has_touch: each(false, true))
+  tab = open_game(has_touch: each(false, true))
+  tab.click("Take off")
   expect_outline_in_view(tab)
 
   fast_forward(tab, 57s)

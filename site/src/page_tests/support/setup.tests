@@ -19,8 +19,9 @@ const frame_rate = 4
 pub table Election | skipped: Int {
   // In Bluster Head, Hen leads at first. Little Puddle has Cow twice, Unicorn twice and then Owl.
   usual            | 1
-  // In Bluster Head, Narwhal leads at first.
+  // Owl leads at first in Little Puddle, and Narwhal in Bluster Head.
   owl_starts       | 2
+  // These two are the winners in Little Puddle.
   goose_wins       | 13
   cow_wins         | 14
   // A game that's opened with a touch screen or a logbook has another order, in which only this row
